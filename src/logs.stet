@@ -1,0 +1,112 @@
+// Reads an instrument's log, which is CSV with the columns solution, time and value.
+import csv
+import decimal
+import unicode
+import zone
+import ./amounts { Amount }
+
+// What an instrument showed. :high and :low have no number, so nothing can use one.
+pub type Value = number(Amount) | high | low
+
+pub data Reading { line: Size, solution: Text, time: Time, value: Value }
+
+// A time that has no offset from UTC is held as if it were in UTC.
+pub data Time { moment: Moment, has_offset: Bool = false }
+
+pub data LogError { line: Size, problem: Problem }
+
+pub type Problem =
+  | not_csv(csv.ErrorKind)
+  | missing_column(Text)
+  | no_solution
+  | bad_time(Text)
+  | bad_value(Text)
+  | number_does_not_fit(Text)
+
+pub fn LogError.message(self) -> Text {
+  reason = match @problem {
+    :not_csv(kind) => "{kind.message()}"
+    :missing_column(name) => "the header has no column named {name}"
+    :no_solution => "the solution is blank"
+    :bad_time(cell) => "\"{cell}\" isn't a date and time, such as 2027-01-07 09:30:00"
+    :bad_value(cell) => "\"{cell}\" isn't a number, HI or LO"
+    :number_does_not_fit(cell) => "{cell} has more than 9 decimal places, or is beyond a billion"
+  }
+
+  "line {@line}: {reason}"
+}
+
+pub fn Value.text(self) -> Text {
+  match self {
+    :number(amount) => amounts.text(amount)
+    :high => "HI"
+    :low => "LO"
+  }
+}
+
+// The number in ">600" or "<20" is where the instrument's range ends, and not what it measured.
+fn parse_value(cell: Str) -> Value {
+  word = cell.lower_ascii()
+  if word is "hi" | "high" or is_bound(cell, ">") { return :high }
+  if word is "lo" | "low" or is_bound(cell, "<") { return :low }
+  if not is_number(cell) { fail Problem.bad_value(cell) }
+  :number(amounts.parse(cell) else fail Problem.number_does_not_fit(cell))
+}
+
+fn is_number(text: Str) -> Bool { decimal.split(text) is not none }
+
+fn is_bound(cell: Str, sign: Str) -> Bool {
+  cell.strip_prefix(sign) is some(bound) and is_number(bound.trim())
+}
+
+fn parse_time(cell: Str) -> Time? {
+  // A date by itself would be read as midnight, which isn't when the reading was taken.
+  if not cell.bytes.any(byte => byte is 'T' | 't' | ' ') { return none }
+  var parsed = try zone.parse_iso8601(cell)
+  has_offset = parsed.offset is not none
+  if not has_offset { parsed.offset = 0 }
+  Time { moment: try parsed.moment(), has_offset }
+}
+
+data Columns { solution: Size, time: Size, value: Size }
+
+fn find_columns(names: [Text]) -> Columns {
+  Columns {
+    solution: names.find("solution") else fail Problem.missing_column("solution"),
+    time: names.find("time") else fail Problem.missing_column("time"),
+    value: names.find("value") else fail Problem.missing_column("value"),
+  }
+}
+
+fn parse_row(line: Size, row: [Text], columns: Columns) -> Reading {
+  solution = unicode.trim(row[columns.solution])
+  if solution.is_empty() { fail Problem.no_solution }
+  time_cell = unicode.trim(row[columns.time])
+  time = parse_time(time_cell) else fail Problem.bad_time(time_cell)
+  Reading { line, solution, time, value: parse_value(unicode.trim(row[columns.value])) }
+}
+
+// Returns the readings in the order of the file. One bad row fails the whole log, since leaving it
+// out would change the results.
+pub fn parse(text: Str) -> List<Reading> {
+  var readings = List<Reading>(), line: Size = 1
+  {
+    var rows = csv.named_reader(text, ',')
+    rows.rename_columns(name => name.trim().lower_ascii())
+    columns = find_columns(rows.names)
+    while rows.next() {
+      line = rows.line
+
+      // A spreadsheet exports its empty rows as ",,".
+      if rows.row.all(cell => cell.is_blank()) { continue }
+      readings.push(parse_row(line, rows.row, columns))
+    }
+  } catch failure {
+    fail match failure {
+      csv.ParseError(error) => LogError { line: error.line, problem: :not_csv(error.kind) }
+      Problem(problem) => LogError { line, problem }
+    }
+  }
+
+  readings
+}

@@ -1,0 +1,62 @@
+fn log_of(rows: Str) -> List<Reading> { parse("solution,time,value\n{rows}") }
+
+fn value_of(cell: Str) -> Value { log_of("S1,2027-01-07 09:00,{cell}")[0].value }
+
+fn time_of(cell: Str) -> Time { log_of("S1,{cell},100")[0].time }
+
+fn complaint(text: Str) -> Text {
+  _ = parse(text) catch error { return error.message() }
+  "accepted"
+}
+
+test "columns are found by name, and blank rows are skipped" {
+  readings =
+    parse("\u{feff}Value, Time ,Lot,SOLUTION\r\n\r\n,,,\r\n 5.5 ,2027-01-07 09:00,7, S1\r\n")
+  expect readings.map(reading => (reading.line, reading.solution, reading.value.text()))
+    == [(4, "S1", "5.5")]
+}
+
+test "high and low readings have no number" {
+  expect value_of(each("HI", "hi", "High", ">600", "> 33.3")) == :high
+  expect value_of(each("LO", "Lo", "LOW", "<20")) == :low
+}
+
+test "times are read with or without an offset" {
+  expect time_of("2027-01-07T10:00:00+01:00") == time_of("2027-01-07 09:00Z")
+  expect time_of("2027-01-07 09:00Z").has_offset
+  expect not time_of("2027-01-07 09:00").has_offset
+  expect time_of("2027-01-08 00:00:01.5").moment - time_of("2027-01-07 23:59").moment == 61.5s
+}
+
+test "a time needs both a real date and a time of day" {
+  cell = each("2027-01-07", "09:00", "2027-02-30 09:00", "7/1/2027 09:00", "")
+  expect time_of(cell) fails LogError { line: 2, problem: :bad_time(_) }
+}
+
+test "a value is never guessed or rounded" {
+  expect value_of(each("", "E-3", ">", "100 mg/dL", "inf")) fails LogError {
+    line: 2,
+    problem: :bad_value(_),
+  }
+
+  expect value_of(each("5.0000000001", "1e10")) fails LogError {
+    line: 2,
+    problem: :number_does_not_fit(_),
+  }
+}
+
+test "a mistake is reported with its line" {
+  expect complaint("") == "line 1: the header has no column named solution"
+  expect complaint("solution,time\n") == "line 1: the header has no column named value"
+  expect complaint("solution,time,value\n\n ,2027-01-07 09:00,1") == "line 3: the solution is blank"
+  expect log_of("S1,2027-01-07 09:00,5,5") fails LogError {
+    line: 2,
+    problem: :not_csv(:wrong_cell_count),
+  }
+}
+
+test "a damaged log is read or refused, with no panic" (position: u16, new_byte: u8) {
+  var bytes = copy "solution,time,value\n\"S 1\",2027-01-07T09:00:00.5+01:00,>600\nS2,20270107T0900,1.5e2\n".bytes
+  bytes[Int(position) % bytes.size] = new_byte
+  _ = complaint(bytes.utf8_lossy())
+}
