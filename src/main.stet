@@ -3,12 +3,16 @@ import cli
 import io
 import system
 import ./logs { Reading }
+import ./pairing
 
 // Pairs a meter's readings with reference values, and charts them over error zones.
 data Options {
   meter: cli.File,      // the meter's log: CSV with the columns solution, time and value
   reference: cli.File,  // the reference instrument's log, in the same form
+  window: Window = 5m,  // the most time between the two readings of a pair
 }
+
+type Window = Duration where it >= 0s, "can't be negative"
 
 Options is cli.Cli { meter as "--meter FILE", reference as "--reference FILE" }
 
@@ -35,7 +39,13 @@ fn read_log(file: cli.File) -> List<Reading> {
 fn run(options: Options) {
   meter = read_log(options.meter)
   reference = read_log(options.reference)
-  Console.print("{meter.size} meter and {reference.size} reference readings")
+  if not pairing.times_are_comparable(meter, reference) {
+    message =
+      "some times in the logs have an offset from UTC and some don't, so they can't be compared"
+    fail Failure { trouble: :bad_input, message }
+  }
+
+  Console.print("{pairing.pair_up(meter, reference, options.window).size} pairs")
 }
 
 fn main() -> u8 {

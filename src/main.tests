@@ -30,9 +30,12 @@ fn refusal(exit_code: u8, message: Str) -> CommandResult {
   CommandResult { exit_code, stderr: "zonechart: {message}\n" }
 }
 
-test "both logs are read" with scenarios {
+test "the window decides which readings pair" with scenarios {
   with_tool(() => {
-    expect run_command(inputs) == CommandResult { stdout: "5 meter and 5 reference readings\n" }
+    expect run_command(inputs) == CommandResult { stdout: "4 pairs\n" }
+    expect run_command("{inputs} --window 6m").stdout == "5 pairs\n"
+    expect run_command("{inputs} --window 0s").stdout == "2 pairs\n"
+    expect run_command("{inputs} --window=-1s").exit_code == 2
   })
 }
 
@@ -46,5 +49,15 @@ test "a mistake in a log names its file and line" with scenarios {
 test "a file that's missing is reported" with scenarios {
   with_tool(() => {
     expect run_command(inputs.replace("m.csv", "x")) == refusal(2, "x: no such file or folder")
+  })
+}
+
+test "times with an offset aren't compared with times that have none" with scenarios {
+  with_tool(() => {
+    write_file("r.csv", reference_log.replace("09:15", "09:15Z"))
+    expect run_command(inputs) == refusal(
+      1,
+      "some times in the logs have an offset from UTC and some don't, so they can't be compared",
+    )
   })
 }
