@@ -1,0 +1,15 @@
+// Helpers for the tests that need points and polygons.
+import ./amounts { Amount }
+import ./geometry { Point }
+import ./polygons { Polygon }
+
+pub fn amount(text: Str) -> Amount { amounts.parse(text) else panic("{text} isn't an amount") }
+
+// Reads "x,y".
+pub fn point(text: Str) -> Point {
+  (x, some(y)) = text.cut(',') else panic("{text} isn't a point")
+  Point { x: amount(x), y: amount(y) }
+}
+
+// Reads "x,y x,y x,y".
+pub fn polygon(text: Str) -> Polygon { Polygon.new(text.words().map(word => point(word))) }
