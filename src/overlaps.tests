@@ -1,0 +1,111 @@
+import random
+import ./shapes { point, polygon }
+
+// Tries both orders, which have to agree.
+fn overlap(a: Str, b: Str) -> Bool {
+  is_found = find_overlap(polygon(a), polygon(b)) is not none
+  expect is_found == (find_overlap(polygon(b), polygon(a)) is not none)
+  is_found
+}
+
+const square = "0,0 4,0 4,4 0,4"
+
+test "polygons that only touch don't overlap" {
+  whole_edge = "4,0 8,0 8,4 4,4"
+  part_of_edge = "4,1 8,1 8,3 4,3"
+  corner_to_corner = "4,4 8,4 8,8"
+  corner_to_edge = "4,2 8,0 8,4"
+  wrapped_around = "4,0 8,0 8,8 0,8 0,4 4,4"
+  expect not overlap(
+    square,
+    each(whole_edge, part_of_edge, corner_to_corner, corner_to_edge, wrapped_around),
+  )
+}
+
+test "an overlap is found even if no edges cross" {
+  well_inside = "1,1 2,1 2,2"
+  inscribed = "2,0 4,2 2,4 0,2"
+  half = "0,0 4,0 4,4"
+  slid_along = "2,0 6,0 6,4 2,4"
+  expect overlap(square, each(square, well_inside, inscribed, half, slid_along))
+}
+
+test "an overlap is found even if no corner is inside" {
+  expect overlap(square, "-1,1 5,1 5,2 -1,2")
+}
+
+test "the thinnest sliver is an overlap" {
+  below = "0,0 900,0 900,300"
+  expect not overlap(below, "0,0 3,1 900,300 0,300")
+  expect overlap(below, "0,0 3,0.999999999 900,300 0,300")
+}
+
+// The plain model uses floats, which are accurate enough on a grid this small. It cuts the plane at
+// every x where something happens, and then tries a point in each cell of each strip.
+data Line { x0: F64, y0: F64, x1: F64, y1: F64 }
+
+fn lines_of(shape: Polygon) -> List<Line> {
+  shape.edges.filter(edge => edge.start.x != edge.end.x).map(edge => Line {
+    x0: F64(edge.start.x.units) / 1e9,
+    y0: F64(edge.start.y.units) / 1e9,
+    x1: F64(edge.end.x.units) / 1e9,
+    y1: F64(edge.end.y.units) / 1e9,
+  })
+}
+
+fn Line.slope(self) -> F64 { (@y1 - @y0) / (@x1 - @x0) }
+fn Line.y_at(self, x: F64) -> F64 { @y0 + @slope() * (x - @x0) }
+
+fn heights_at(lines: [Line], x: F64) -> List<F64> {
+  lines.filter(line => (line.x0 < x) != (line.x1 < x)).map(line => line.y_at(x))
+}
+
+fn midpoints(take cuts: List<F64>) -> List<F64> {
+  cuts.sort_by(cut => cut)
+  var middles = List<F64>()
+  for at in 1..cuts.size {
+    if cuts[at] - cuts[at - 1] > 1e-9 { middles.push((cuts[at] + cuts[at - 1]) / 2.0) }
+  }
+
+  middles
+}
+
+fn share_area(a: [Line], b: [Line]) -> Bool {
+  var cuts = a.map(line => line.x0) + b.map(line => line.x0)
+  for p in a {
+    for q in b {
+      if p.slope() != q.slope() {
+        cuts.push((q.y_at(0.0) - p.y_at(0.0)) / (p.slope() - q.slope()))
+      }
+    }
+  }
+
+  midpoints(cuts).any(x => {
+    (in_a, in_b) = (heights_at(a, x), heights_at(b, x))
+    midpoints(in_a + in_b)
+      .any(y => in_a.count(h => h < y) % 2 == 1 and in_b.count(h => h < y) % 2 == 1)
+  })
+}
+
+// On so small a grid, corners and edges often coincide.
+fn small_polygon(edit rng: random.Rng) -> Polygon {
+  (left, bottom) = (rng.below(2), rng.below(2))
+  loop {
+    corners =
+      List.filled_by(3 + rng.below(4), _ => point("{left + rng.below(3)},{bottom + rng.below(3)}"))
+    return Polygon.new(corners) catch _ { continue }
+  }
+}
+
+test "overlaps are those that a plain model finds" {
+  var rng = random.new(1), overlapping = 0
+  for _ in 0..5_000 {
+    a = small_polygon(edit rng)
+    b = small_polygon(edit rng)
+    expected = share_area(lines_of(a), lines_of(b))
+    expect (find_overlap(a, b) is not none) == expected
+    if expected { overlapping += 1 }
+  }
+
+  expect 1_000 < overlapping < 4_000  // Both answers were tried often.
+}
