@@ -4,17 +4,21 @@ import io
 import system
 import ./logs { Reading }
 import ./pairing
+import ./zones { Grid }
 
 // Pairs a meter's readings with reference values, and charts them over error zones.
 data Options {
   meter: cli.File,      // the meter's log: CSV with the columns solution, time and value
   reference: cli.File,  // the reference instrument's log, in the same form
+  zones: cli.File,      // the error zones: JSON, from the least serious to the most
   window: Window = 5m,  // the most time between the two readings of a pair
 }
 
 type Window = Duration where it >= 0s, "can't be negative"
 
-Options is cli.Cli { meter as "--meter FILE", reference as "--reference FILE" }
+Options is cli.Cli {
+  meter as "--meter FILE", reference as "--reference FILE", zones as "--zones FILE"
+}
 
 table Trouble | exit_code: u8 {
   bad_input   | 1
@@ -36,7 +40,15 @@ fn read_log(file: cli.File) -> List<Reading> {
   }
 }
 
+fn read_grid(file: cli.File) -> Grid {
+  text = read_text(file)
+  zones.parse(text) catch error {
+    fail Failure { trouble: :bad_input, message: "{file.text()}: {error.message()}" }
+  }
+}
+
 fn run(options: Options) {
+  _ = read_grid(options.zones)
   meter = read_log(options.meter)
   reference = read_log(options.reference)
   if not pairing.times_are_comparable(meter, reference) {

@@ -1,5 +1,6 @@
 // These tests run the real main on a simulated machine.
 import server/scenarios { CommandResult, run_command, write_file }
+import ./shapes { three_zones }
 
 const meter_log = """
   solution,time,value
@@ -19,10 +20,10 @@ const reference_log = """
   S4,2027-01-07 09:46,50
   """
 
-const inputs = "--meter m.csv --reference r.csv"
+const inputs = "--meter m.csv --reference r.csv --zones z.json"
 
 fn with_tool(scene: fn()) {
-  files = [("m.csv", meter_log), ("r.csv", reference_log)]
+  files = [("m.csv", meter_log), ("r.csv", reference_log), ("z.json", three_zones)]
   scenarios.run(main, autostart: false, files: files.map(x => (x.0, x.1.bytes)), scene)
 }
 
@@ -59,5 +60,14 @@ test "times with an offset aren't compared with times that have none" with scena
       1,
       "some times in the logs have an offset from UTC and some don't, so they can't be compared",
     )
+  })
+}
+
+test "zones that overlap stop the command" with scenarios {
+  with_tool(() => {
+    write_file("z.json", three_zones.replace("[200, 0], [200, 160]", "[200, 0], [200, 161]"))
+    place = "both cover the area beside (200, 160)"
+    expect run_command(inputs)
+      == refusal(1, "z.json: polygon 1 of zone Good overlaps polygon 1 of zone Low: {place}")
   })
 }

@@ -1,0 +1,118 @@
+// The lab's error zones: reading them from JSON, checking them, and finding a point's zone.
+import json { Json }
+import ./amounts { Amount }
+import ./geometry { Point }
+import ./overlaps { Overlap }
+import ./polygons { Flaw, Polygon, is_covered, is_on_border }
+
+pub data Zone { name: Text, meaning: Text, polygons: List<Polygon> }
+
+// The zones go from the least serious to the most, so a zone's position is its severity. Only
+// `parse` makes a Grid, and it refuses polygons that overlap.
+pub type Grid { pub readonly unit: Text, pub readonly zones: List<Zone> }
+
+type Name = Text where not it.is_blank(), "can't be blank"
+type Outlines = List<List<(Amount, Amount)>> where it.size > 0, "needs at least one polygon"
+type ZoneEntries = List<ZoneEntry> where it.size > 0, "needs at least one zone"
+
+data ZoneEntry is Json { name: Name, meaning: Text = "", polygons: Outlines }
+data GridFile is Json { unit: Name, zones: ZoneEntries }
+
+// One of a zone's polygons, counted from 1.
+pub data Place { zone: Text, number: Int }
+
+pub type GridError =
+  | bad_json(Text)
+  | repeated_name(Text)
+  | bad_polygon(Place, Flaw)
+  | overlap(Place, Place, Overlap)
+
+fn Place.text(self) -> Text { "polygon {@number} of zone {@zone}" }
+
+pub fn GridError.message(self) -> Text {
+  match self {
+    :bad_json(reason) => reason
+    :repeated_name(name) => "two zones are named {name}"
+    :bad_polygon(place, flaw) => "{place.text()}: {flaw.message()}"
+    :overlap(a, b, overlap) => "{a.text()} overlaps {b.text()}: {overlap.message()}"
+  }
+}
+
+fn build_zone(entry: ZoneEntry) -> Zone {
+  var built = List<Polygon>()
+  for at, outline in entry.polygons {
+    polygon = Polygon.new(outline.map(((x, y)) => Point { x, y })) catch flaw {
+      fail GridError.bad_polygon(Place { zone: entry.name, number: at + 1 }, flaw)
+    }
+
+    built.push(polygon)
+  }
+
+  Zone { name: entry.name, meaning: entry.meaning, polygons: built }
+}
+
+fn refuse_overlaps(zones: [Zone]) {
+  var checked = List<(Place, Polygon)>()
+  for zone in zones {
+    for at, polygon in zone.polygons {
+      place = Place { zone: zone.name, number: at + 1 }
+      for (other_place, other) in checked {
+        if overlaps.find_overlap(other, polygon) is some(overlap) {
+          fail GridError.overlap(other_place, place, overlap)
+        }
+      }
+
+      checked.push((place, polygon))
+    }
+  }
+}
+
+pub fn parse(text: Str) -> Grid {
+  file = json.decode_strict<GridFile>(text.trim_prefix("\u{feff}")) catch error {
+    fail GridError.bad_json("{error}")
+  }
+
+  var zones = List<Zone>()
+  for entry in file.zones {
+    if zones.any(zone => zone.name == entry.name) { fail GridError.repeated_name(entry.name) }
+    zones.push(build_zone(entry))
+  }
+
+  refuse_overlaps(zones)
+  Grid { unit: file.unit, zones }
+}
+
+spec fn is_in_zone(zone: Zone, point: Point) -> Bool {
+  any polygon in zone.polygons { is_covered(polygon, point) }
+}
+
+// Whether `found` is the most serious zone that covers the point, or is none because no zone does.
+pub spec fn is_zone_of(grid: Grid, point: Point, found: Size?) -> Bool {
+  match found {
+    some(severity) => severity < grid.zones.size
+      and is_in_zone(grid.zones[severity], point)
+      and every worse in severity + 1..grid.zones.size { not is_in_zone(grid.zones[worse], point) }
+    none => every zone in grid.zones { not is_in_zone(zone, point) }
+  }
+}
+
+fn Zone.covers(self, point: Point) -> Bool {
+  claim result == is_in_zone(self, point)
+
+  @polygons.any(polygon => polygon.covers(point))
+}
+
+// Returns the position of the point's zone, or none if it's outside them all.
+pub fn Grid.classify(self, point: Point) -> Size? {
+  claim never panics
+  claim is_zone_of(self, point, result)
+
+  // A point on a zone's border is never passed off as less serious than that zone.
+  claim every severity, zone in @zones {
+    if any polygon in zone.polygons { is_on_border(polygon, point) } {
+      result is some(found) and found >= severity
+    }
+  }
+
+  @zones.find_last_where(zone => zone.covers(point))
+}

@@ -1,0 +1,59 @@
+import ./shapes { point, three_zones }
+
+fn zone_at(text: Str) -> Text {
+  grid = parse(three_zones)
+  grid.zones[grid.classify(point(text)) else return "none"].name
+}
+
+fn complaint(text: Str) -> Text {
+  _ = parse(text) catch error { return error.message() }
+  "accepted"
+}
+
+test "a point takes the zone that it's in" {
+  expect zone_at("100,100") == "Good" and zone_at("100,10") == "Low" and zone_at("10,100") == "High"
+  expect zone_at(each("200.000000001,200", "-1,-1")) == "none"
+}
+
+test "a point on a border takes the more serious zone" {
+  expect zone_at("4.1,4.92") == "High" and zone_at("4.1,4.919999999") == "Good"
+  expect zone_at("100,80") == "Low" and zone_at("100,80.000000001") == "Good"
+  expect zone_at("0,0") == "High"
+  expect zone_at("200,200") == "Good"
+}
+
+test "overlapping zones are refused, and the message says where" {
+  expect complaint(three_zones.replace("[200, 0], [200, 160]", "[200, 0], [200, 160.000000001]"))
+    == "polygon 1 of zone Good overlaps polygon 1 of zone Low: both cover the area beside (200, 160)"
+  expect parse(
+    three_zones.replace("[0, 240]]", "[0, 240]], [[1, 100], [2, 100], [2, 101]]")
+  ) fails GridError.overlap(Place { zone: "High", number: 1 }, Place { zone: "High", number: 2 }, _)
+}
+
+test "a polygon that crosses itself is refused" {
+  expect complaint(three_zones.replace("[200, 240], [0, 240]", "[0, 240], [9, 200], [9, 240]"))
+    == "polygon 1 of zone High: its edge from (0, 240) to (9, 200) crosses its edge from (9, 240) to (0, 0)"
+}
+
+test "a file of the wrong shape is refused" {
+  expect complaint(three_zones.replace("Low", "Good")) == "two zones are named Good"
+  (from, to) = each(
+    ("meaning", "meening"),
+    ("Low", " "),
+    ("[0, 240]", "[0, 240, 1]"),
+    ("[0, 240]", "[0, 240.0000000001]"),
+    ("[0, 240]", "[0, 2000000000]"),
+    ("[[[0, 0], [200, 0], [200, 160]]]", "[]"),
+    (`"name": "Low"`, `"name": "Low", "polygons": [[[0, 0], [1, 0], [1, -1]]]`),
+  )
+  expect parse(three_zones.replace(from, to)) fails GridError.bad_json(_)
+  expect parse(each("", `{"unit": "mg/dL", "zones": []}`)) fails GridError.bad_json(_)
+}
+
+test "a byte-order mark is ignored" { expect complaint("\u{feff}{three_zones}") == "accepted" }
+
+test "a damaged file is read or refused, with no panic" (position: u16, new_byte: u8) {
+  var bytes = copy three_zones.bytes
+  bytes[Int(position) % bytes.size] = new_byte
+  _ = complaint(bytes.utf8_lossy())
+}
