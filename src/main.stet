@@ -4,6 +4,7 @@ import io
 import system
 import ./logs { Reading }
 import ./pairing
+import ./study { Study }
 import ./zones { Grid }
 
 // Pairs a meter's readings with reference values, and charts them over error zones.
@@ -47,8 +48,8 @@ fn read_grid(file: cli.File) -> Grid {
   }
 }
 
-fn run(options: Options) {
-  _ = read_grid(options.zones)
+fn read_study(options: Options) -> Study {
+  grid = read_grid(options.zones)
   meter = read_log(options.meter)
   reference = read_log(options.reference)
   if not pairing.times_are_comparable(meter, reference) {
@@ -57,7 +58,11 @@ fn run(options: Options) {
     fail Failure { trouble: :bad_input, message }
   }
 
-  Console.print("{pairing.pair_up(meter, reference, options.window).size} pairs")
+  Study.new(grid, meter, reference, options.window)
+}
+
+fn run(options: Options) {
+  Console.print("{read_study(options).comparisons.size} pairs")
 }
 
 fn main() -> u8 {

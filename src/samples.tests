@@ -1,0 +1,21 @@
+// A helper for the tests that need a Study.
+import ./logs { Reading }
+import ./shapes { three_zones }
+import ./study { Study }
+import ./zones
+
+fn log_of(values: [Str]) -> List<Reading> {
+  var text = "solution,time,value\n"
+  for at, value in values {
+    if not value.is_empty() { text.add("S{at + 1},2027-01-07 09:00,{value}\n") }
+  }
+
+  logs.parse(text)
+}
+
+// Each word is "reference,meter" for a solution of its own. A missing reading is left empty.
+pub fn study_of(words: Str, grid: Str = three_zones) -> Study {
+  reference = log_of(words.words().map(word => word.cut(',').0))
+  meter = log_of(words.words().map(word => word.cut(',').1 else panic("{word} has no comma")))
+  Study.new(zones.parse(grid), meter, reference, 5m)
+}
