@@ -2,6 +2,7 @@
 import cli
 import io
 import system
+import ./chart
 import ./logs { Reading }
 import ./pairing
 import ./study { Study }
@@ -9,21 +10,28 @@ import ./zones { Grid }
 
 // Pairs a meter's readings with reference values, and charts them over error zones.
 data Options {
-  meter: cli.File,      // the meter's log: CSV with the columns solution, time and value
-  reference: cli.File,  // the reference instrument's log, in the same form
-  zones: cli.File,      // the error zones: JSON, from the least serious to the most
-  window: Window = 5m,  // the most time between the two readings of a pair
+  meter: cli.File,                 // the meter's log: CSV with the columns solution, time and value
+  reference: cli.File,             // the reference instrument's log, in the same form
+  zones: cli.File,                 // the error zones: JSON, from the least serious to the most
+  window: Window = 5m,             // the most time between the two readings of a pair
+  title: Text = "Meter accuracy",  // the chart's heading
+  out: cli.File?,                  // where to save the SVG, instead of printing it
 }
 
 type Window = Duration where it >= 0s, "can't be negative"
 
 Options is cli.Cli {
-  meter as "--meter FILE", reference as "--reference FILE", zones as "--zones FILE"
+  meter as "--meter FILE"
+  reference as "--reference FILE"
+  zones as "--zones FILE"
+  out as "-o --out FILE"
 }
 
-table Trouble | exit_code: u8 {
-  bad_input   | 1
-  cannot_read | 2
+table Trouble  | exit_code: u8 {
+  bad_input    | 1
+  bad_usage    | 2
+  cannot_read  | 2
+  cannot_write | 3
 }
 
 data Failure { trouble: Trouble, message: Text }
@@ -61,8 +69,35 @@ fn read_study(options: Options) -> Study {
   Study.new(grid, meter, reference, options.window)
 }
 
+fn refuse_to_overwrite(output: cli.File, others: [cli.File]) {
+  for other in others {
+    is_same = io.is_same_file(output.path(), other.path()) catch error {
+      fail Failure { trouble: :cannot_write, message: error.unquoted() }
+    }
+
+    if is_same {
+      fail Failure {
+        trouble: :bad_usage,
+        message: "{output.text()} would overwrite {other.text()}",
+      }
+    }
+  }
+}
+
+// Prints the text if there's no file.
+fn write(file: cli.File?, text: Str) {
+  io.save_or_print(file?.path(), add => add(text)) catch error {
+    fail Failure { trouble: :cannot_write, message: error.unquoted() }
+  }
+}
+
 fn run(options: Options) {
-  Console.print("{read_study(options).comparisons.size} pairs")
+  study = read_study(options)
+  if options.out is some(out) {
+    refuse_to_overwrite(out, [options.meter, options.reference, options.zones])
+  }
+
+  write(options.out, chart.draw(study, options.title))
 }
 
 fn main() -> u8 {

@@ -1,5 +1,5 @@
 // These tests run the real main on a simulated machine.
-import server/scenarios { CommandResult, run_command, write_file }
+import server/scenarios { CommandResult, read_file, run_command, write_file }
 import ./shapes { three_zones }
 
 const meter_log = """
@@ -31,12 +31,35 @@ fn refusal(exit_code: u8, message: Str) -> CommandResult {
   CommandResult { exit_code, stderr: "zonechart: {message}\n" }
 }
 
+fn dots_with(options: Str) -> Int {
+  picture = run_command("{inputs} {options}").stdout
+  rest = picture.cut_text("<g id='pairs'").1 else panic("there's no chart")
+  rest.cut_text("</g>").0.count("<circle")
+}
+
 test "the window decides which readings pair" with scenarios {
   with_tool(() => {
-    expect run_command(inputs) == CommandResult { stdout: "4 pairs\n" }
-    expect run_command("{inputs} --window 6m").stdout == "5 pairs\n"
-    expect run_command("{inputs} --window 0s").stdout == "2 pairs\n"
+    expect [dots_with(""), dots_with("--window 6m"), dots_with("--window 0s")] == [3, 4, 1]
     expect run_command("{inputs} --window=-1s").exit_code == 2
+  })
+}
+
+test "the chart is printed, or saved with --out" with scenarios {
+  with_tool(() => {
+    printed = run_command("{inputs} --title Lot7")
+    expect printed.exit_code == 0 and printed.stdout.contains("<title>Lot7</title>")
+    expect run_command("{inputs} --title Lot7 -o c.svg") == CommandResult { ..printed, stdout: "" }
+    expect read_file("c.svg") == printed.stdout
+    expect run_command("{inputs} -o nowhere/c.svg").exit_code == 3
+  })
+}
+
+test "an input is never overwritten" with scenarios {
+  with_tool(() => {
+    name = each("m.csv", "r.csv", "z.json")
+    before = read_file(name)
+    expect run_command("{inputs} -o ./{name}") == refusal(2, "./{name} would overwrite {name}")
+    expect read_file(name) == before
   })
 }
 

@@ -22,6 +22,7 @@ printf 'solution,time,value\nS1,2027-01-07 09:00,110\n' > meter.csv
 printf 'solution,time,value\nS1,2027-01-07 09:01,100\n' > reference.csv
 echo '{"unit": "mg/dL", "zones": [{"name": "A", "polygons": [[[0, 0], [200, 160], [200, 240]]]}]}' > zones.json
 expect_exit 0 "$PROGRAM" --meter meter.csv --reference reference.csv --zones zones.json
+expect_text out '</svg>'
 
 expect_exit 2 "$PROGRAM" --meter missing --reference reference.csv --zones zones.json
 expect_text err 'no such file or folder'

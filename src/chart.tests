@@ -1,0 +1,32 @@
+import ./samples { study_of }
+import ./shapes { three_zones }
+
+// Returns the lines of the group with this id.
+fn layer(picture: Str, id: Str) -> List<Text> {
+  rest = picture.cut_text("<g id='{id}'").1 else panic("there's no layer named {id}")
+  rest.cut_text("</g>").0.lines()[1..].map(line => "{line}")
+}
+
+// With `three_zones`, both axes run from 0 to 240, so 3 units are 7 pixels.
+test "a pair is drawn with its reference across and its meter reading up" {
+  picture = draw(study_of("30,60 HI,30 30,"), "")
+  expect layer(picture, "pairs") == ["<circle cx='190' cy='580' r='2.6'/>"]
+  expect picture.contains("<polygon points='120,720 586.67,346.67 586.67,160' fill='#e2f5e4'")
+}
+
+test "the axes grow to reach a pair that's outside the zones" {
+  expect layer(draw(study_of("-100,1000"), ""), "pairs") == ["<circle cx='120' cy='160' r='2.6'/>"]
+}
+
+test "text from the user can't become markup" {
+  picture =
+    draw(study_of("1,1", three_zones.replace("mg/dL", "<b>").replace("Low", "<b>")), "<b>\u{1}")
+  expect not picture.contains("<b>") and not picture.contains("\u{1}")
+  expect picture.contains("<title>&lt;b&gt;")
+}
+
+test "any values can be drawn" {
+  values = ["0", "0.000000001", "1e9", "-1e9", "HI", "LO", ""]
+  picture = draw(study_of("{each(values)},{each(values)} {each(",", "-1e9,1e9")}"), "")
+  expect not picture.contains("NaN") and not picture.contains("inf")
+}
