@@ -1,4 +1,5 @@
 // Lays out the page.
+import ./counts
 import ./scatter
 import ./study { Study }
 import ./svg { Font, Rect }
@@ -18,10 +19,14 @@ pub fn draw(study: Study, title: Str) -> Text {
   method = "Readings of the same solution are paired if they're at most {window} apart. "
     + "A point on a border takes the more serious zone."
 
-  svg.document(title, page_width, scatter_area.bottom() + 90.0, [
+  count_table = counts.draw(study, scatter_area.right() + 70.0, page_width - margin, 100.0)
+  bottom = max(scatter_area.bottom() + 70.0, count_table.bottom)
+
+  svg.document(title, page_width, bottom + margin, [
     svg.text(margin, 48.0, title, Font { size: 24.0, is_bold: true, room }),
     svg.text(margin, 72.0, method, Font { color: svg.faint_ink, room }),
     svg.heading(margin, 116.0, "Meter against reference"),
     scatter.draw(study, range, scatter_area),
+    count_table.drawing,
   ])
 }

@@ -1,4 +1,4 @@
-// A helper for the tests that need a Study.
+// Helpers for the tests that need a Study or read a picture.
 import ./logs { Reading }
 import ./shapes { three_zones }
 import ./study { Study }
@@ -18,4 +18,12 @@ pub fn study_of(words: Str, grid: Str = three_zones) -> Study {
   reference = log_of(words.words().map(word => word.cut(',').0))
   meter = log_of(words.words().map(word => word.cut(',').1 else panic("{word} has no comma")))
   Study.new(zones.parse(grid), meter, reference, 5m)
+}
+
+// Returns the words of each text element in an SVG, joined by bars.
+pub fn texts_in(picture: Str) -> Text {
+  pieces = picture.split_text("</text>").list()
+  pieces[..pieces.size - 1]
+    .map(piece => piece.cut_last('>').1 else panic("a tag comes first"))
+    .join("|")
 }

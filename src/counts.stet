@@ -1,0 +1,128 @@
+// The count table: the pairs in each zone, and what became of every reading.
+import markup
+import unicode/wrapping
+import ./palette
+import ./study { Fate, Study }
+import ./svg { Font, Rect }
+
+const row_height = 30.0
+const line_height = 16.0
+const column_width = 80.0
+
+data Row { label: Text, note: Text = "", swatch: Text? = none, cells: [Text; 2] }
+
+data Table { header: Row, rows: List<Row>, total: Row }
+
+// Only all of the pairs show as 100%, and only none of them as 0%.
+fn share(count: Int, total: Int) -> Text {
+  if total == 0 { return "–" }
+  tenths = (2000 * count + total) / (2 * total)
+  if tenths == 0 and count > 0 { return "<0.1%" }
+  if tenths == 1000 and count < total { return ">99.9%" }
+  "{tenths / 10}.{tenths % 10}%"
+}
+
+fn zone_table(study: Study) -> Table {
+  total = study.points().size
+  var rows = List<Row>()
+  for severity, zone in study.grid.zones {
+    count = study.count_in(severity)
+    swatch = palette.zone_color(severity, study.grid.zones.size)
+    rows.push(Row {
+      label: zone.name,
+      note: zone.meaning,
+      swatch,
+      cells: [count.with_commas(), share(count, total)],
+    })
+  }
+
+  outside = study.count_in(none)
+  rows.push(Row {
+    label: "Outside every zone",
+    swatch: "white",
+    cells: [outside.with_commas(), share(outside, total)],
+  })
+
+  Table {
+    header: Row { label: "Zone", cells: ["Pairs", "Share"] },
+    rows,
+    total: Row { label: "All plotted pairs", cells: [total.with_commas(), share(total, total)] },
+  }
+}
+
+table fate_label(fate: Fate) -> Str {
+  :plotted             => "In a plotted pair"
+  :high                => "Reported only as high"
+  :low                 => "Reported only as low"
+  :partner_high_or_low => "Number paired with a high or low"
+  :unpaired            => "Number with no partner"
+}
+
+fn reading_table(study: Study) -> Table {
+  fates = [study.meter_fates(), study.reference_fates()]
+  rows = Fate.all.map(fate => Row {
+    label: fate_label(fate),
+    cells: [
+      fates[0].count(found => found == fate).with_commas(),
+      fates[1].count(found => found == fate).with_commas(),
+    ],
+  })
+
+  Table {
+    header: Row { label: "Reading", cells: ["Meter", "Reference"] },
+    rows,
+    total: Row {
+      label: "All readings",
+      cells: [study.meter.size.with_commas(), study.reference.size.with_commas()],
+    },
+  }
+}
+
+// The space for the table, which grows downward as it's drawn.
+pub data Column { left: F64, right: F64, bottom: F64, drawing: Html = "" }
+
+fn Column.add_row(edit self, row: Row, font: Font, rule_color: Str) {
+  var baseline = @bottom + 20.0, left = @left
+  if row.swatch is some(color) {
+    @drawing.add(
+      svg.rect(Rect { left, top: @bottom + 7.0, width: 16.0, height: 16.0 }, color, svg.faint_ink)
+    )
+    left += 26.0
+  }
+
+  room = @right - 2.0 * column_width - left
+  cell_font = Font { ..font, anchor: :end, room: column_width - 4.0 }
+  @drawing.add(svg.text(left, baseline, row.label, Font { ..font, room }))
+  @drawing.add(svg.text(@right - column_width, baseline, row.cells[0], cell_font))
+  @drawing.add(svg.text(@right, baseline, row.cells[1], cell_font))
+  @bottom += row_height
+
+  note_font = Font { size: 12.0, color: svg.faint_ink, room }
+  if not row.note.is_blank() {
+    for line in wrapping.at_spaces(row.note, room, words => note_font.width_of(words)) {
+      baseline += line_height
+      @drawing.add(svg.text(left, baseline, line, note_font))
+      @bottom += line_height
+    }
+
+    @bottom -= 2.0
+  }
+
+  @drawing.add(svg.line(@left, @bottom, @right, @bottom, rule_color))
+}
+
+fn Column.add_table(edit self, title: Str, counts: Table) {
+  @drawing.add(svg.heading(@left, @bottom + 16.0, title))
+  @bottom += 30.0
+  @add_row(counts.header, Font { color: svg.faint_ink }, svg.faint_ink)
+  for row in counts.rows { @add_row(row, Font {}, svg.rule_color) }
+  @add_row(counts.total, Font { is_bold: true }, "none")
+}
+
+pub fn draw(study: Study, left: F64, right: F64, top: F64) -> Column {
+  var column = Column { left, right, bottom: top }
+  column.add_table("Pairs by zone", zone_table(study))
+  column.bottom += 24.0
+  column.add_table("Where every reading went", reading_table(study))
+  column
+}

@@ -1,0 +1,41 @@
+import ./samples { study_of, texts_in }
+import ./shapes { three_zones }
+
+fn drawn(study: Study) -> Column { draw(study, 0.0, 420.0, 0.0) }
+
+test "the table shows every count" {
+  shown = texts_in(
+    drawn(study_of("100,100 100,110 90,90 100,120 100,50 300,300 190,HI ,HI LO,9 ,7 ,8 9,")).drawing
+      .text()
+  )
+  expect shown
+    == [
+      "Pairs by zone",
+      "Zone|Pairs|Share",
+      "Good|3|50.0%|Within 20%",
+      "Low|1|16.7%",
+      "High|1|16.7%",
+      "Outside every zone|1|16.7%",
+      "All plotted pairs|6|100.0%",
+      "Where every reading went",
+      "Reading|Meter|Reference",
+      "In a plotted pair|6|6",
+      "Reported only as high|2|0",
+      "Reported only as low|0|1",
+      "Number paired with a high or low|1|1",
+      "Number with no partner|2|1",
+      "All readings|11|9",
+    ].join("|")
+}
+
+test "rounding never hides a pair" {
+  expect share(1, 5_000) == "<0.1%" and share(4_999, 5_000) == ">99.9%"
+  expect share(0, 5_000) == "0.0%" and share(5_000, 5_000) == "100.0%"
+  expect share(1, 16) == "6.3%" and share(0, 0) == "–"
+}
+
+test "a long meaning wraps, and makes the table taller" {
+  wordy = drawn(study_of("", three_zones.replace("Within 20%", "word ".repeat(40))))
+  expect wordy.drawing.text().count("word") == 40
+  expect wordy.bottom > drawn(study_of("")).bottom + 3.0 * line_height
+}
