@@ -1,4 +1,5 @@
 // Lays out the page.
+import ./bias_panel
 import ./counts
 import ./scatter
 import ./study { Study }
@@ -20,13 +21,20 @@ pub fn draw(study: Study, title: Str) -> Text {
     + "A point on a border takes the more serious zone."
 
   count_table = counts.draw(study, scatter_area.right() + 70.0, page_width - margin, 100.0)
-  bottom = max(scatter_area.bottom() + 70.0, count_table.bottom)
+  bias_area = Rect {
+    left: scatter_area.left,
+    top: max(scatter_area.bottom() + 60.0, count_table.bottom) + 70.0,
+    width: page_width - margin - scatter_area.left,
+    height: 280.0,
+  }
 
-  svg.document(title, page_width, bottom + margin, [
+  svg.document(title, page_width, bias_area.bottom() + bias_panel.footer_height + margin, [
     svg.text(margin, 48.0, title, Font { size: 24.0, is_bold: true, room }),
     svg.text(margin, 72.0, method, Font { color: svg.faint_ink, room }),
     svg.heading(margin, 116.0, "Meter against reference"),
     scatter.draw(study, range, scatter_area),
     count_table.drawing,
+    svg.heading(margin, bias_area.top - 20.0, "Bias across the measuring range"),
+    bias_panel.draw(study, range, bias_area),
   ])
 }

@@ -1,4 +1,4 @@
-import ./samples { study_of }
+import ./samples { study_of, texts_in }
 import ./shapes { three_zones }
 
 // Returns the lines of the group with this id.
@@ -16,6 +16,17 @@ test "a pair is drawn with its reference across and its meter reading up" {
 
 test "the axes grow to reach a pair that's outside the zones" {
   expect layer(draw(study_of("-100,1000"), ""), "pairs") == ["<circle cx='120' cy='160' r='2.6'/>"]
+}
+
+test "the bias panel has a dot for each plotted pair, and figures for each band" {
+  picture = draw(study_of("30,40 30,20 240,230 100,HI"), "")
+  expect layer(picture, "biases") == [
+    "<circle cx='251' cy='850' r='2.6'/>",
+    "<circle cx='251' cy='1130' r='2.6'/>",
+    "<circle cx='1168' cy='1130' r='2.6'/>",
+  ]
+  expect texts_in(picture)
+    .contains("Pairs|0|2|0|0|0|0|0|0|0|0|0|1|Mean bias|–|0.0|–|–|–|–|–|–|–|–|–|-10.0|")
 }
 
 test "text from the user can't become markup" {

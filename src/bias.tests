@@ -1,0 +1,41 @@
+import ./shapes { amount, point }
+
+// The bands are 10 wide, from -10 to 100.
+fn bands_of(words: Str) -> List<Band> {
+  bands(
+    words.words().map(word => point(word)),
+    Axis.covering(amount("-10").units, amount("100").units),
+  )
+}
+
+fn figures(band: Band) -> List<Text> {
+  [band.mean_text(), band.percent_text(), band.deviation_text()].map(figure => figure else "none")
+}
+
+test "a pair on a tick is in the band above, except at the top" {
+  sizes = bands_of("-10,0 0,0 9.999999999,0 10,0 100,0").map(band => band.points.size)
+  expect sizes == [1, 2, 1, 0, 0, 0, 0, 0, 0, 0, 1]
+}
+
+test "a band's figures" {
+  expect figures(bands_of("20,22 25,29 27,36")[3]) == ["+5.0", "+20.8%", "3.6"]
+  expect figures(bands_of("20,19.75")[3]) == ["-0.3", "-1.3%", "none"]
+  expect figures(bands_of("20,19.999")[3]) == ["0.0", "0.0%", "none"]
+  expect figures(bands_of("")[3]) == ["none", "none", "none"]
+}
+
+test "there's no percentage of a reference that isn't positive" {
+  expect figures(bands_of("0,3")[1]) == ["+3.0", "none", "none"]
+  expect figures(bands_of("-1,3")[0]) == ["+4.0", "none", "none"]
+}
+
+test "narrower bands show more places" {
+  band = bands([point("5.5,5.625")], Axis.covering(0, amount("33.3").units))[1]
+  expect band.mean_text() == "+0.13"
+}
+
+test "the largest biases don't overflow" {
+  points = List.filled(100, point("-1e9,1e9"))
+  band = bands(points, Axis.covering(amount("-1e9").units, amount("1e9").units))[0]
+  expect figures(band) == ["+2000000000", "none", "0"]
+}
