@@ -14,6 +14,10 @@ test "a pair is drawn with its reference across and its meter reading up" {
   expect picture.contains("<polygon points='120,720 586.67,346.67 586.67,160' fill='#e2f5e4'")
 }
 
+test "each zone is named on the plot" {
+  expect texts_in(draw(study_of(""), "")).contains("Meter against reference|Good|Low|High|")
+}
+
 test "the axes grow to reach a pair that's outside the zones" {
   expect layer(draw(study_of("-100,1000"), ""), "pairs") == ["<circle cx='120' cy='160' r='2.6'/>"]
 }
