@@ -22,6 +22,22 @@ test "the axes grow to reach a pair that's outside the zones" {
   expect layer(draw(study_of("-100,1000"), ""), "pairs") == ["<circle cx='120' cy='160' r='2.6'/>"]
 }
 
+test "a number that's paired with a high or low reading is marked outside the axes" {
+  (pair, left_corner) = each(
+    ("30,HI", "185.5,140"),
+    ("30,LO", "185.5,740"),
+    ("HI,30", "695.5,650"),
+    ("LO,30", "95.5,650"),
+    ("1000,HI", "675.5,140"),
+  )
+  picture = draw(study_of(pair), "")
+  expect picture.contains("<polygon points='{left_corner} ") and not picture.contains("<circle")
+}
+
+test "a high or low reading with no number beside it is marked nowhere" {
+  expect not draw(study_of("HI,HI HI,LO ,LO LO,"), "").contains("Paired with")
+}
+
 test "the bias panel has a dot for each plotted pair, and figures for each band" {
   picture = draw(study_of("30,40 30,20 240,230 100,HI"), "")
   expect layer(picture, "biases") == [

@@ -6,15 +6,17 @@ import ./labels { Obstacles }
 import ./palette
 import ./plots { Plot }
 import ./polygons { Polygon }
+import ./strips
 import ./study { Study }
 import ./svg { Font, Pixel, Rect }
 import ./zones { Grid }
 
-// Both directions share one axis, so perfect agreement is the diagonal. It reaches every zone and
-// every pair.
+// Both directions share one axis, so perfect agreement is the diagonal. It reaches every zone,
+// every pair and every mark in a strip.
 pub fn measuring_range(study: Study) -> Axis {
   corners = study.grid.zones.flat_map(zone => zone.polygons.flat_map(polygon => polygon.corners()))
   values = (corners + study.points()).flat_map(point => [point.x.units, point.y.units])
+    + strips.marks_of(study).map(mark => mark.number.units)
   (some(low), some(high)) = (values.min(), values.max()) else panic("a grid has a polygon")
   Axis.covering(low, high)
 }
@@ -55,6 +57,8 @@ fn draw_zone_names(plot: Plot, grid: Grid, dots: [Pixel]) -> Html {
 pub fn draw(study: Study, range: Axis, area: Rect) -> Html {
   plot = Plot { area, across: range, up: range }
   dots = study.points().map(point => pixel_of(plot, point))
+  marks = strips.marks_of(study)
+  edges = strips.label_edges(area, marks)
   diagonal = svg.line(area.left, area.bottom(), area.right(), area.top, svg.ink)
   Html.join([
     draw_zones(plot, study.grid),
@@ -62,7 +66,8 @@ pub fn draw(study: Study, range: Axis, area: Rect) -> Html {
     svg.faded(0.3, [diagonal]),
     draw_zone_names(plot, study.grid, dots),
     svg.dot_layer("pairs", svg.ink, dots.map(dot => svg.dot(dot))),
-    plot.labels_across(area.bottom(), "Reference ({study.grid.unit})"),
-    plot.labels_up(area.left, "Meter ({study.grid.unit})"),
+    strips.draw(plot, marks),
+    plot.labels_across(edges.bottom, "Reference ({study.grid.unit})"),
+    plot.labels_up(edges.left, "Meter ({study.grid.unit})"),
   ])
 }
