@@ -7,7 +7,8 @@ pub type Units = Int where -2_000_000_000_000_000_000 <= it <= 2_000_000_000_000
 pub type Axis { pub readonly low: Int, pub readonly step: Int, pub readonly intervals: Int }
   claim @step >= 1 and @intervals >= 1
 
-const max_intervals = 12
+// Enough that a range of 600 keeps its ticks of 50 when a few readings lie just beyond it.
+const max_intervals = 15
 
 // Returns the axis with the finest ticks, at 1, 2 or 5 times a power of ten, that isn't crowded.
 pub fn Axis.covering(low: Units, high: Units) -> Axis {
@@ -41,11 +42,12 @@ test "ticks are round numbers" {
   labels = Axis.covering(0, 33_300_000_000).ticks().map(tick => label(tick))
   expect labels == ["0", "5", "10", "15", "20", "25", "30", "35"]
   expect Axis.covering(-3, 17).ticks() == [-4, -2, 0, 2, 4, 6, 8, 10, 12, 14, 16, 18]
+  expect Axis.covering(-1, 613).step == 50
   expect Axis.covering(7, 7).ticks() == [7, 8]
 }
 
 test "both ends of any range are on the axis" (a: Units, b: Units) {
   axis = Axis.covering(min(a, b), max(a, b))
   expect 0.0 <= axis.fraction(a) <= 1.0 and 0.0 <= axis.fraction(b) <= 1.0
-  expect axis.ticks().size <= 13
+  expect axis.ticks().size <= 16
 }

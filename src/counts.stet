@@ -5,7 +5,8 @@ import ./palette
 import ./study { Fate, Study }
 import ./svg { Font, Rect }
 
-const row_height = 30.0
+const row_padding = 14.0
+const first_baseline = 20.0
 const line_height = 16.0
 const column_width = 80.0
 
@@ -81,8 +82,17 @@ fn reading_table(study: Study) -> Table {
 // The space for the table, which grows downward as it's drawn.
 pub data Column { left: F64, right: F64, bottom: F64, drawing: Html = "" }
 
+fn Column.add_wrapped(edit self, left: F64, text: Str, font: Font) {
+  if text.is_blank() { return }
+  for line in wrapping.at_spaces(text, font.room, words => font.width_of(words)) {
+    @drawing.add(svg.text(left, @bottom + first_baseline, line, font))
+    @bottom += line_height
+  }
+}
+
 fn Column.add_row(edit self, row: Row, font: Font, rule_color: Str) {
-  var baseline = @bottom + 20.0, left = @left
+  baseline = @bottom + first_baseline
+  var left = @left
   if row.swatch is some(color) {
     @drawing.add(
       svg.rect(Rect { left, top: @bottom + 7.0, width: 16.0, height: 16.0 }, color, svg.faint_ink)
@@ -90,24 +100,13 @@ fn Column.add_row(edit self, row: Row, font: Font, rule_color: Str) {
     left += 26.0
   }
 
-  room = @right - 2.0 * column_width - left
   cell_font = Font { ..font, anchor: :end, room: column_width - 4.0 }
-  @drawing.add(svg.text(left, baseline, row.label, Font { ..font, room }))
+  room = @right - 2.0 * column_width - left
+  @add_wrapped(left, row.label, Font { ..font, room })
   @drawing.add(svg.text(@right - column_width, baseline, row.cells[0], cell_font))
   @drawing.add(svg.text(@right, baseline, row.cells[1], cell_font))
-  @bottom += row_height
-
-  note_font = Font { size: 12.0, color: svg.faint_ink, room }
-  if not row.note.is_blank() {
-    for line in wrapping.at_spaces(row.note, room, words => note_font.width_of(words)) {
-      baseline += line_height
-      @drawing.add(svg.text(left, baseline, line, note_font))
-      @bottom += line_height
-    }
-
-    @bottom -= 2.0
-  }
-
+  @add_wrapped(left, row.note, Font { size: 12.0, color: svg.faint_ink, room })
+  @bottom += row_padding
   @drawing.add(svg.line(@left, @bottom, @right, @bottom, rule_color))
 }
 

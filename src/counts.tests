@@ -34,8 +34,8 @@ test "rounding never hides a pair" {
   expect share(1, 16) == "6.3%" and share(0, 0) == "–"
 }
 
-test "a long meaning wraps, and makes the table taller" {
-  wordy = drawn(study_of("", three_zones.replace("Within 20%", "word ".repeat(40))))
+test "a long name or meaning wraps, and makes the table taller" {
+  wordy = drawn(study_of("", three_zones.replace(each("Good", "Within 20%"), "word ".repeat(40))))
   expect wordy.drawing.text().count("word") == 40
   expect wordy.bottom > drawn(study_of("")).bottom + 3.0 * line_height
 }
