@@ -3,6 +3,7 @@ import cli
 import io
 import system
 import ./chart
+import ./listing
 import ./logs { Reading }
 import ./pairing
 import ./study { Study }
@@ -10,12 +11,13 @@ import ./zones { Grid }
 
 // Pairs a meter's readings with reference values, and charts them over error zones.
 data Options {
-  meter: cli.File,                 // the meter's log: CSV with the columns solution, time and value
-  reference: cli.File,             // the reference instrument's log, in the same form
-  zones: cli.File,                 // the error zones: JSON, from the least serious to the most
-  window: Window = 5m,             // the most time between the two readings of a pair
+  meter: cli.File,  // the meter's log: CSV with the columns solution, time and value
+  reference: cli.File,  // the reference instrument's log, in the same form
+  zones: cli.File,  // the error zones: JSON, from the least serious to the most
+  window: Window = 5m,  // the most time between the two readings of a pair
   title: Text = "Meter accuracy",  // the chart's heading
-  out: cli.File?,                  // where to save the SVG, instead of printing it
+  out: cli.File?,  // where to save the SVG, instead of printing it
+  pairs: cli.File?,  // where to save a CSV list of the pairs and the unpaired readings
 }
 
 type Window = Duration where it >= 0s, "can't be negative"
@@ -25,6 +27,7 @@ Options is cli.Cli {
   reference as "--reference FILE"
   zones as "--zones FILE"
   out as "-o --out FILE"
+  pairs as "--pairs FILE"
 }
 
 table Trouble  | exit_code: u8 {
@@ -69,18 +72,28 @@ fn read_study(options: Options) -> Study {
   Study.new(grid, meter, reference, options.window)
 }
 
-fn refuse_to_overwrite(output: cli.File, others: [cli.File]) {
-  for other in others {
-    is_same = io.is_same_file(output.path(), other.path()) catch error {
-      fail Failure { trouble: :cannot_write, message: error.unquoted() }
-    }
+// `is_within` also matches two names for a file that doesn't exist yet.
+fn is_one_file(a: Path, b: Path) -> Bool {
+  io.is_same_file(a, b) or (io.is_within(a, b) and io.is_within(b, a))
+}
 
-    if is_same {
-      fail Failure {
-        trouble: :bad_usage,
-        message: "{output.text()} would overwrite {other.text()}",
+fn refuse_to_overwrite(options: Options) {
+  var others: List<cli.File> = [options.meter, options.reference, options.zones]
+  for output in [options.out, options.pairs].filter_map(file => file) {
+    for other in others {
+      is_same = is_one_file(output.path(), other.path()) catch error {
+        fail Failure { trouble: :cannot_write, message: error.unquoted() }
+      }
+
+      if is_same {
+        fail Failure {
+          trouble: :bad_usage,
+          message: "{output.text()} would overwrite {other.text()}",
+        }
       }
     }
+
+    others.push(output)
   }
 }
 
@@ -93,10 +106,8 @@ fn write(file: cli.File?, text: Str) {
 
 fn run(options: Options) {
   study = read_study(options)
-  if options.out is some(out) {
-    refuse_to_overwrite(out, [options.meter, options.reference, options.zones])
-  }
-
+  refuse_to_overwrite(options)
+  if options.pairs is some(file) { write(file, listing.to_csv(study)) }
   write(options.out, chart.draw(study, options.title))
 }
 

@@ -54,11 +54,34 @@ test "the chart is printed, or saved with --out" with scenarios {
   })
 }
 
+test "--pairs saves the list of pairs" with scenarios {
+  with_tool(() => {
+    expect run_command("{inputs} -o c.svg --pairs p.csv").exit_code == 0
+    expect read_file("p.csv") == """
+      solution,meter_line,meter,reference_line,reference,outcome,zone
+      S1,2,100,2,100,in zone,Good
+      S1,3,110,3,100,in zone,Good
+      S2,4,HI,4,190,high or low,
+      S3,5,250,5,180,outside every zone,
+      S4,6,50,,,unpaired,
+      S4,,,6,50,unpaired,
+
+      """
+  })
+}
+
+test "the two outputs can't be one file" with scenarios {
+  with_tool(() => {
+    expect run_command("{inputs} -o new --pairs ./new") == refusal(2, "./new would overwrite new")
+  })
+}
+
 test "an input is never overwritten" with scenarios {
   with_tool(() => {
     name = each("m.csv", "r.csv", "z.json")
     before = read_file(name)
-    expect run_command("{inputs} -o ./{name}") == refusal(2, "./{name} would overwrite {name}")
+    expect run_command("{inputs} {each("-o", "--pairs")} ./{name}")
+      == refusal(2, "./{name} would overwrite {name}")
     expect read_file(name) == before
   })
 }
