@@ -109,6 +109,9 @@ fn run(options: Options) {
   refuse_to_overwrite(options)
   if options.pairs is some(file) { write(file, listing.to_csv(study)) }
   write(options.out, chart.draw(study, options.title))
+  if study.comparisons.is_empty() {
+    Log.line("zonechart: warning: no readings paired; check the solutions' names and the clocks")
+  }
 }
 
 fn main() -> u8 {

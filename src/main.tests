@@ -117,3 +117,12 @@ test "zones that overlap stop the command" with scenarios {
       == refusal(1, "z.json: polygon 1 of zone Good overlaps polygon 1 of zone Low: {place}")
   })
 }
+
+test "logs that make no pairs give a chart and a warning" with scenarios {
+  with_tool(() => {
+    write_file("r.csv", each(reference_log.replace(" 09:", " 10:"), "solution,time,value"))
+    warning = "zonechart: warning: no readings paired; check the solutions' names and the clocks\n"
+    expect run_command("{inputs} -o c.svg") == CommandResult { stderr: warning }
+    expect read_file("c.svg") is not none
+  })
+}
