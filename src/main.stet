@@ -72,9 +72,11 @@ fn read_study(options: Options) -> Study {
   Study.new(grid, meter, reference, options.window)
 }
 
-// `is_within` also matches two names for a file that doesn't exist yet.
 fn is_one_file(a: Path, b: Path) -> Bool {
-  io.is_same_file(a, b) or (io.is_within(a, b) and io.is_within(b, a))
+  if io.exists(a) or io.exists(b) { return io.is_same_file(a, b) }
+
+  // These may be two names for a file that's yet to be made. `is_within` fails on a pipe.
+  io.is_within(a, b) and io.is_within(b, a)
 }
 
 fn refuse_to_overwrite(options: Options) {

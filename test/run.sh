@@ -24,6 +24,16 @@ echo '{"unit": "mg/dL", "zones": [{"name": "A", "polygons": [[[0, 0], [200, 160]
 expect_exit 0 "$PROGRAM" --meter meter.csv --reference reference.csv --zones zones.json
 expect_text out '</svg>'
 
+# An input may be a pipe, and so may an output.
+cat meter.csv | "$PROGRAM" --meter /dev/stdin --reference reference.csv --zones zones.json \
+  -o chart.svg --pairs /dev/stdout | cat > piped
+expect_text piped 'S1,2,110,2,100,in zone,A'
+expect_text chart.svg '</svg>'
+
+ln -s meter.csv link.csv
+expect_exit 2 "$PROGRAM" --meter meter.csv --reference reference.csv --zones zones.json -o link.csv
+expect_text err 'would overwrite meter.csv'
+
 expect_exit 2 "$PROGRAM" --meter missing --reference reference.csv --zones zones.json
 expect_text err 'no such file or folder'
 
