@@ -11,7 +11,7 @@ pub spec fn uses_no_reading_twice(pairs: [Pair]) -> Bool {
   }
 }
 
-spec fn belong_together(meter: Reading, reference: Reading, window: Duration) -> Bool {
+pub spec fn belong_together(meter: Reading, reference: Reading, window: Duration) -> Bool {
   meter.solution == reference.solution
     and meter.time.moment - reference.time.moment <= window
     and reference.time.moment - meter.time.moment <= window

@@ -1,7 +1,7 @@
 // The results of a bench test: which readings paired, and where each pair falls.
 import ./geometry { Point }
 import ./logs { Reading, Value }
-import ./pairing { uses_no_reading_twice }
+import ./pairing { belong_together, uses_no_reading_twice }
 import ./timeline { Pair }
 import ./zones { Grid, is_zone_of }
 
@@ -44,7 +44,17 @@ pub fn Study.new(
   take reference: List<Reading>,
   window: Duration,
 ) -> Study {
+  claim result.grid == old grid and result.window == window
+  claim result.meter == old meter and result.reference == old reference
   claim uses_no_reading_twice(result.comparisons.map(comparison => comparison.pair))
+  claim every comparison in result.comparisons {
+    belong_together(
+      result.meter[comparison.pair.meter],
+      result.reference[comparison.pair.reference],
+      window,
+    )
+  }
+
   claim every comparison in result.comparisons {
     is_outcome_of(
       result.grid,
