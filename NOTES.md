@@ -14,3 +14,20 @@
 4. A reading that's only high or low is counted separately, and never given a value.
 5. No chart is drawn over zones that overlap.
 6. No reading goes missing: each is counted once, whether it's in a zone, in none, high or low, or unpaired.
+
+## Other rules that a user would notice
+- Solutions' names have to match exactly, including their case, once spaces around them are dropped. Column names, HI and LO may be in any case.
+- One bad row, such as an error code or a blank in place of a value, stops the command. A row that's all blank is skipped.
+- A date with no time of day is refused.
+- Times without offsets are compared as written, with no allowance for a change of the clocks.
+- Rows that repeat are replicates, and each needs its own partner.
+- Negative values are accepted, since an instrument can report one for a blank solution.
+- Units are never converted or checked. The zones' unit only labels the axes.
+- A high or low reading is counted as that, whether or not it has a partner.
+- Shares are of the plotted pairs. One that would round to 0% or 100% without being so shows as <0.1% or >99.9%.
+- Both axes of the scatter have the same range, which reaches every zone and every mark.
+- Bias is the meter's value minus the reference. Its bands lie between the ticks of the reference axis, and a pair on a tick is in the band above, except at the top.
+- A band's percentage is its mean bias over its mean reference value, and its SD is the sample standard deviation.
+- A zone's name is left off a polygon that it doesn't fit in. The count table is the key to the colors.
+- Logs that make no pairs still give a chart, with a warning on standard error.
+- An output may not be an input, or the other output.

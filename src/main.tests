@@ -126,3 +126,16 @@ test "logs that make no pairs give a chart and a warning" with scenarios {
     expect read_file("c.svg") is not none
   })
 }
+
+const example_meter: [u8] = embed "../example/meter.csv"
+const example_reference: [u8] = embed "../example/reference.csv"
+const example_zones: [u8] = embed "../example/zones.json"
+
+test "the example in the README draws a chart" with scenarios {
+  with_tool(() => {
+    write_file("m.csv", example_meter)
+    write_file("r.csv", example_reference)
+    write_file("z.json", example_zones)
+    expect dots_with("") == 122
+  })
+}
