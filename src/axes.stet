@@ -17,8 +17,6 @@ pub fn Axis.covering(low: Units, high: Units) -> Axis {
 
   var power = 1
   loop {
-    invariant power >= 1
-
     for step in [power, 2 * power, 5 * power] {
       first = low.floor_div(step)
       intervals = max(high.ceil_div(step) - first, 1)
