@@ -1,7 +1,20 @@
 // Pairs meter readings with reference readings. It never looks at their values, so it can't favor
 // the pairs that agree.
+part proofs/pairing
+
+import ./groups { Side, are_distinct, hold_log }
 import ./logs { Reading }
-import ./timeline { Pair, Timeline }
+import ./timeline { Candidate, Timeline }
+
+// Two readings, by their positions in their logs.
+pub data Pair { meter: Size, reference: Size }
+
+pub fn Pair.position(self, side: Side) -> Size {
+  match side {
+    :meter => @meter
+    :reference => @reference
+  }
+}
 
 pub spec fn uses_no_reading_twice(pairs: [Pair]) -> Bool {
   every i in 0..pairs.size {
@@ -11,41 +24,113 @@ pub spec fn uses_no_reading_twice(pairs: [Pair]) -> Bool {
   }
 }
 
-pub spec fn belong_together(meter: Reading, reference: Reading, window: Duration) -> Bool {
+spec fn belong_together(meter: Reading, reference: Reading, window: Duration) -> Bool {
   meter.solution == reference.solution
     and meter.time.moment - reference.time.moment <= window
     and reference.time.moment - meter.time.moment <= window
 }
 
-fn can_pair(a: Reading, b: Reading, window: Duration) -> Bool {
-  gap = max(a.time.moment, b.time.moment) - min(a.time.moment, b.time.moment)
-  a.solution == b.solution and gap <= window
+pub spec fn are_all_allowed(
+  pairs: [Pair],
+  meter: [Reading],
+  reference: [Reading],
+  window: Duration,
+) -> Bool {
+  every pair in pairs {
+    pair.meter < meter.size
+      and pair.reference < reference.size
+      and belong_together(meter[pair.meter], reference[pair.reference], window)
+  }
+}
+
+pub spec fn is_paired(pairs: [Pair], side: Side, at: Int) -> Bool {
+  any pair in pairs { pair.position(side) == at }
+}
+
+spec fn are_free(pairs: [Pair], m: Int, r: Int) -> Bool {
+  not is_paired(pairs, :meter, m) and not is_paired(pairs, :reference, r)
+}
+
+// Two readings that could pair are never both left out.
+pub spec fn misses_no_pair(
+  pairs: [Pair],
+  meter: [Reading],
+  reference: [Reading],
+  window: Duration,
+) -> Bool {
+  every m in 0..meter.size {
+    every r in 0..reference.size {
+      if belong_together(meter[m], reference[r], window) { not are_free(pairs, m, r) }
+    }
+  }
+}
+
+// Of two pairs that want one reading, the one with the lower rank gets it.
+spec fn rank(
+  meter: [Reading],
+  reference: [Reading],
+  m: Int,
+  r: Int,
+) -> (Duration, Moment, Int, Int) {
+  (a, b) = (meter[m].time.moment, reference[r].time.moment)
+  (max(a, b) - min(a, b), min(a, b), m, r)
+}
+
+// Whether these two readings are a pair, or one of them is in a pair that outranks them.
+spec fn is_settled(pairs: [Pair], meter: [Reading], reference: [Reading], m: Int, r: Int) -> Bool {
+  any pair in pairs {
+    (pair.meter == m or pair.reference == r)
+      and rank(meter, reference, pair.meter, pair.reference) <= rank(meter, reference, m, r)
+  }
+}
+
+// Two readings that could pair are only kept apart by a closer pair, or one that wins the tie.
+pub spec fn puts_closest_first(
+  pairs: [Pair],
+  meter: [Reading],
+  reference: [Reading],
+  window: Duration,
+) -> Bool {
+  every m in 0..meter.size {
+    every r in 0..reference.size {
+      if belong_together(meter[m], reference[r], window) {
+        is_settled(pairs, meter, reference, m, r)
+      }
+    }
+  }
 }
 
 // Pairs the two readings that are closest in time, then the closest two that are left, and so on.
 // A tie goes to the earlier time, and then to the earlier line. Returns the pairs in that order.
 pub fn pair_up(meter: [Reading], reference: [Reading], window: Duration) -> List<Pair> {
   claim uses_no_reading_twice(result)
-  claim every pair in result {
-    pair.meter < meter.size
-      and pair.reference < reference.size
-      and belong_together(meter[pair.meter], reference[pair.reference], window)
-  }
+  claim are_all_allowed(result, meter, reference, window)
+  claim misses_no_pair(result, meter, reference, window)
+  claim puts_closest_first(result, meter, reference, window)
 
-  var pairs = List<Pair>(), remaining = Timeline.new(meter, reference)
-  var meter_used = List.filled(meter.size, false)
-  var reference_used = List.filled(reference.size, false)
-  while remaining.next_candidate() is some(candidate) {
-    invariant every pair in pairs { meter_used[pair.meter] and reference_used[pair.reference] }
+  var pairs = List<Pair>(), remaining = Timeline.new(groups.merge(meter, reference))
+  spec merged = remaining.groups
+  while remaining.find_closest() is some(closest) and closest.gap <= window {
+    invariant remaining.groups == merged and are_taken_out(pairs, remaining)
+    invariant uses_no_reading_twice(pairs) and are_all_allowed(pairs, meter, reference, window)
+    invariant every m in 0..meter.size {
+      every r in 0..reference.size {
+        if meter[m].solution == reference[r].solution and not are_free(pairs, m, r) {
+          is_settled(pairs, meter, reference, m, r)
+        }
+      }
+    }
 
-    pair = candidate.pair
-    if meter_used[pair.meter] or reference_used[pair.reference] { continue }
-    if not can_pair(meter[pair.meter], reference[pair.reference], window) { continue }
+    spec before = remaining
+    first = remaining.take_first(closest.earlier)
+    second = remaining.take_first(closest.later)
+    pair = match remaining.groups[closest.earlier].side {
+      :meter => Pair { meter: first, reference: second }
+      :reference => Pair { meter: second, reference: first }
+    }
 
-    meter_used[pair.meter] = true
-    reference_used[pair.reference] = true
+    proof outranks_its_rivals(meter, reference, pairs, before, closest, pair)
     pairs.push(pair)
-    remaining.take_out(candidate)
   }
 
   pairs

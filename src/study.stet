@@ -1,8 +1,9 @@
 // The results of a bench test: which readings paired, and where each pair falls.
 import ./geometry { Point }
 import ./logs { Reading, Value }
-import ./pairing { belong_together, uses_no_reading_twice }
-import ./timeline { Pair }
+import ./pairing {
+  Pair, are_all_allowed, misses_no_pair, puts_closest_first, uses_no_reading_twice,
+}
 import ./zones { Grid, is_zone_of }
 
 // A pair has a point only if both of its readings are numbers. Its zone is a position in the grid,
@@ -17,6 +18,22 @@ pub type Study {
   pub readonly meter: List<Reading>,
   pub readonly reference: List<Reading>,
   pub readonly comparisons: List<Comparison>,
+}
+  claim uses_no_reading_twice(pairs_of(@comparisons))
+  claim are_all_allowed(pairs_of(@comparisons), @meter, @reference, @window)
+  claim misses_no_pair(pairs_of(@comparisons), @meter, @reference, @window)
+  claim puts_closest_first(pairs_of(@comparisons), @meter, @reference, @window)
+  claim every comparison in @comparisons {
+    is_outcome_of(
+      @grid,
+      @meter[comparison.pair.meter].value,
+      @reference[comparison.pair.reference].value,
+      comparison.outcome,
+    )
+  }
+
+pub spec fn pairs_of(comparisons: [Comparison]) -> [Pair] {
+  comparisons.map(comparison => comparison.pair)
 }
 
 spec fn is_outcome_of(grid: Grid, meter: Value, reference: Value, outcome: Outcome) -> Bool {
@@ -46,23 +63,6 @@ pub fn Study.new(
 ) -> Study {
   claim result.grid == old grid and result.window == window
   claim result.meter == old meter and result.reference == old reference
-  claim uses_no_reading_twice(result.comparisons.map(comparison => comparison.pair))
-  claim every comparison in result.comparisons {
-    belong_together(
-      result.meter[comparison.pair.meter],
-      result.reference[comparison.pair.reference],
-      window,
-    )
-  }
-
-  claim every comparison in result.comparisons {
-    is_outcome_of(
-      result.grid,
-      result.meter[comparison.pair.meter].value,
-      result.reference[comparison.pair.reference].value,
-      comparison.outcome,
-    )
-  }
 
   comparisons = pairing.pair_up(meter, reference, window).map(pair => Comparison {
     pair,
