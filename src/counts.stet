@@ -1,6 +1,7 @@
 // The count table: the pairs in each zone, and what became of every reading.
 import markup
 import unicode/wrapping
+import ./groups { Side }
 import ./palette
 import ./study { Fate, Study }
 import ./svg { Font, Rect }
@@ -24,6 +25,18 @@ fn share(count: Int, total: Int) -> Text {
 }
 
 fn zone_table(study: Study) -> Table {
+  // Each zone has a row with its own name, color and count, and one more row has the other pairs.
+  claim result.rows.size == study.grid.zones.size + 1
+  claim every severity, zone in study.grid.zones {
+    row = result.rows[severity]
+    row.label == zone.name
+      and row.swatch == palette.zone_color(severity, study.grid.zones.size)
+      and row.cells[0] == study.count_in(severity).with_commas()
+  }
+
+  claim result.rows[study.grid.zones.size].cells[0] == study.count_in(none).with_commas()
+  claim result.total.cells[0] == study.points().size.with_commas()
+
   total = study.points().size
   var rows = List<Row>()
   for severity, zone in study.grid.zones {
@@ -60,7 +73,17 @@ table fate_label(fate: Fate) -> Str {
 }
 
 fn reading_table(study: Study) -> Table {
-  fates = [study.meter_fates(), study.reference_fates()]
+  claim result.rows.size == Fate.all.size
+  claim every column, side in Side.all {
+    result.total.cells[column] == study.log(side).size.with_commas()
+      and every at, fate in Fate.all {
+        result.rows[at].label == fate_label(fate)
+          and result.rows[at].cells[column]
+            == study.fates(side).count(found => found == fate).with_commas()
+      }
+  }
+
+  fates = [study.fates(:meter), study.fates(:reference)]
   rows = Fate.all.map(fate => Row {
     label: fate_label(fate),
     cells: [

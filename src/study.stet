@@ -1,5 +1,8 @@
 // The results of a bench test: which readings paired, and where each pair falls.
+part proofs/study
+
 import ./geometry { Point }
+import ./groups { Side }
 import ./logs { Reading, Value }
 import ./pairing {
   Pair, are_all_allowed, misses_no_pair, puts_closest_first, uses_no_reading_twice,
@@ -72,8 +75,17 @@ pub fn Study.new(
   Study { grid, window, meter, reference, comparisons }
 }
 
+spec fn is_plotted(comparison: Comparison) -> Bool { comparison.outcome is :plotted(_, _) }
+
 // Returns the point of every pair that has one.
 pub fn Study.points(self) -> List<Point> {
+  claim result.size == @comparisons.count(comparison => is_plotted(comparison))
+  claim every point: Point {
+    result.count(drawn => drawn == point) == @comparisons.count(
+      comparison => comparison.outcome is :plotted(found, _) and found == point
+    )
+  }
+
   @comparisons.filter_map(comparison => if comparison.outcome is :plotted(point, _) {
     point
   } else {
@@ -83,7 +95,23 @@ pub fn Study.points(self) -> List<Point> {
 
 // How many of the plotted pairs are in this zone, or with none, outside every zone.
 pub fn Study.count_in(self, zone: Size?) -> Int {
+  claim result == @comparisons.count(
+    comparison => comparison.outcome is :plotted(point, _) and is_zone_of(@grid, point, zone)
+  )
+
   @comparisons.count(comparison => comparison.outcome is :plotted(_, found) and found == zone)
+}
+
+// Each plotted pair is counted in one zone, or as outside them all.
+pub proof fn zone_counts_add_up(study: Study) {
+  claim range_list(0, study.grid.zones.size).sum(zone => study.count_in(zone))
+      + study.count_in(none)
+    == study.points().size
+
+  zones = study.grid.zones.size
+  count_by_zone(study, zones)
+  prove study.comparisons.count(comparison => is_in_first(zones, comparison)) + study.count_in(none)
+    == study.comparisons.count(comparison => is_plotted(comparison))
 }
 
 // What became of a reading.
@@ -97,22 +125,63 @@ table fate_of(value: Value, outcome: Outcome?) -> Fate {
   :number(_) | none                 => :unpaired
 }
 
-// Returns the fate of each reading of a log. `position` picks that log's half of a pair.
-fn fates_in(log: [Reading], comparisons: [Comparison], position: fn(Pair) -> Size) -> List<Fate> {
-  claim result.size == log.size
-  claim every at, reading in log {
-    (result[at] == :high) == (reading.value == :high)
-      and (result[at] == :low) == (reading.value == :low)
+pub fn Study.log(self, side: Side) -> [Reading] {
+  match side {
+    :meter => @meter
+    :reference => @reference
   }
-
-  var outcomes = List<Outcome?>()
-  outcomes.grow_to(log.size, none)
-  for comparison in comparisons { outcomes[position(comparison.pair)] = comparison.outcome }
-  List.filled_by(log.size, at => fate_of(log[at].value, outcomes[at]))
 }
 
-pub fn Study.meter_fates(self) -> List<Fate> { fates_in(@meter, @comparisons, pair => pair.meter) }
+pub spec fn is_fate_of(study: Study, side: Side, at: Int, fate: Fate) -> Bool {
+  value = study.log(side)[at].value
+  match fate {
+    :high => value == :high
+    :low => value == :low
+    :plotted => value is :number(_) and any comparison in study.comparisons {
+      comparison.pair.position(side) == at and is_plotted(comparison)
+    }
+    :partner_high_or_low => value is :number(_) and any comparison in study.comparisons {
+      comparison.pair.position(side) == at and not is_plotted(comparison)
+    }
+    :unpaired => value is :number(_)
+      and every comparison in study.comparisons { comparison.pair.position(side) != at }
+  }
+}
 
-pub fn Study.reference_fates(self) -> List<Fate> {
-  fates_in(@reference, @comparisons, pair => pair.reference)
+// Returns the fate of each reading of one log.
+pub fn Study.fates(self, side: Side) -> List<Fate> {
+  claim result.size == @log(side).size
+  claim every at, fate in result { is_fate_of(self, side, at, fate) }
+
+  // Each log has one plotted reading for each dot.
+  claim result.count(fate => fate == :plotted) == @points().size
+
+  log = @log(side)
+  var fates = log.map(reading => fate_of(reading.value, none))
+  for done, comparison in @comparisons {
+    invariant fates.size == log.size
+    invariant every k in 0..done {
+      fates[@comparisons[k].pair.position(side)]
+        == fate_of(log[@comparisons[k].pair.position(side)].value, @comparisons[k].outcome)
+    }
+
+    invariant every at in 0..log.size {
+      fates[at] == fate_of(log[at].value, none)
+        or any k in 0..done { @comparisons[k].pair.position(side) == at }
+    }
+
+    invariant fates.count(fate => fate == :plotted)
+      == @comparisons[..done].count(other => is_plotted(other))
+
+    at = comparison.pair.position(side)
+    fates[at] = fate_of(log[at].value, comparison.outcome)
+  }
+
+  fates
+}
+
+// Each reading is counted under one fate.
+pub proof fn fate_counts_add_up(study: Study, side: Side) {
+  claim Fate.all.sum(fate => study.fates(side).count(found => found == fate))
+    == study.log(side).size
 }

@@ -10,15 +10,15 @@ test "each pair is counted in its zone, or outside them all" {
 test "a pair with a high or low reading has no point" {
   found = study_of("190,HI 10,<20 HI,100 LO,LO 100,90")
   expect found.points() == [point("100,90")]
-  expect found.meter_fates() == [:high, :low, :partner_high_or_low, :low, :plotted]
-  expect found.reference_fates()
+  expect found.fates(:meter) == [:high, :low, :partner_high_or_low, :low, :plotted]
+  expect found.fates(:reference)
     == [:partner_high_or_low, :partner_high_or_low, :high, :low, :plotted]
 }
 
 test "a reading with no partner is still counted" {
   found = study_of("100, ,HI ,90 100,90")
-  expect found.meter_fates() == [:high, :unpaired, :plotted]
-  expect found.reference_fates() == [:unpaired, :plotted]
+  expect found.fates(:meter) == [:high, :unpaired, :plotted]
+  expect found.fates(:reference) == [:unpaired, :plotted]
 }
 
 table Display | cell: Str {
@@ -49,6 +49,6 @@ test "the counts of pairs and of readings agree" (
   found = Study.new(zones.parse(three_zones), log_of(meter), log_of(reference), 5m)
   plotted = found.count_in(0) + found.count_in(1) + found.count_in(2) + found.count_in(none)
   expect found.points().size == plotted
-  expect found.meter_fates().count(fate => fate == :plotted) == plotted
-  expect found.reference_fates().count(fate => fate == :plotted) == plotted
+  expect found.fates(:meter).count(fate => fate == :plotted) == plotted
+  expect found.fates(:reference).count(fate => fate == :plotted) == plotted
 }
