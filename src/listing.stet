@@ -1,11 +1,79 @@
 // Lists every pair, and every reading that's in none, so that the chart can be traced to the logs.
 import csv
+import ./groups { Side }
 import ./logs { Reading }
-import ./study { Outcome, Study }
+import ./study { Comparison, Outcome, Study }
 
 const header: List<Text> = [
   "solution", "meter_line", "meter", "reference_line", "reference", "outcome", "zone",
 ]
+
+// What one row is about. An unpaired reading is given by its position in its log.
+type Entry = paired(Comparison) | unpaired(Side, Size)
+
+spec fn Entry.has(self, side: Side, at: Int) -> Bool {
+  match self {
+    :paired(comparison) => comparison.pair.position(side) == at
+    :unpaired(own_side, own_at) => own_side == side and own_at == at
+  }
+}
+
+// The entries follow the meter's log, and the reference readings that are in no pair come last.
+fn entries_of(study: Study) -> List<Entry> {
+  // Each reading is listed exactly once.
+  claim every side in Side.all {
+    every at in 0..study.log(side).size { result.count(entry => entry.has(side, at)) == 1 }
+  }
+
+  // The pairs are the chart's, all of them, with the same zones.
+  claim every comparison: Comparison {
+    result.has(:paired(comparison)) == study.comparisons.has(comparison)
+  }
+
+  var entries = List.filled_by(study.meter.size, at => Entry.unpaired(:meter, at))
+  var has_partner = List.filled(study.reference.size, false)
+  for done, comparison in study.comparisons {
+    invariant entries.size == study.meter.size and has_partner.size == study.reference.size
+    invariant every k in 0..done {
+      entries[study.comparisons[k].pair.meter] == :paired(study.comparisons[k])
+    }
+
+    invariant every at, entry in entries {
+      entry == :unpaired(:meter, at)
+        or (entry is :paired(found)
+          and found.pair.meter == at
+          and study.comparisons[..done].has(found))
+    }
+
+    invariant every at, is_paired in has_partner {
+      is_paired == any k in 0..done { study.comparisons[k].pair.reference == at }
+    }
+
+    invariant every at, is_paired in has_partner {
+      entries.count(entry => entry.has(:reference, at)) == Int(is_paired)
+    }
+
+    invariant every at in 0..study.meter.size { entries.count(entry => entry.has(:meter, at)) == 1 }
+
+    entries[comparison.pair.meter] = :paired(comparison)
+    has_partner[comparison.pair.reference] = true
+  }
+
+  for done, is_paired in has_partner {
+    invariant every at in 0..has_partner.size {
+      entries.count(entry => entry.has(:reference, at)) == Int(has_partner[at] or at < done)
+    }
+
+    invariant every at in 0..study.meter.size { entries.count(entry => entry.has(:meter, at)) == 1 }
+    invariant every comparison: Comparison {
+      entries.has(:paired(comparison)) == study.comparisons.has(comparison)
+    }
+
+    if not is_paired { entries.push(:unpaired(:reference, done)) }
+  }
+
+  entries
+}
 
 fn cells_of(reading: Reading) -> List<Text> { ["{reading.line}", reading.value.text()] }
 
@@ -33,26 +101,21 @@ fn write_row(
   out.write_row(row)
 }
 
-// The rows follow the meter's log, and the reference readings that are in no pair come last.
 pub fn to_csv(study: Study) -> Text {
-  by_meter = Map.of(study.comparisons, comparison => (comparison.pair.meter, comparison))
-  paired_references = Set.of(study.comparisons.map(comparison => comparison.pair.reference))
   unpaired: List<Text> = ["unpaired", ""]
-
   var out = csv.Writer.for_people(',', line_ending: :lf)
   out.write_row(header)
-  for at, reading in study.meter {
-    if by_meter.get(at) is some(found) {
-      partner = study.reference[found.pair.reference]
-      write_row(edit out, reading.solution, reading, partner, outcome_cells(study, found.outcome))
-    } else {
-      write_row(edit out, reading.solution, reading, none, unpaired)
-    }
-  }
-
-  for at, reading in study.reference {
-    if not paired_references.has(at) {
-      write_row(edit out, reading.solution, none, reading, unpaired)
+  for entry in entries_of(study) {
+    match entry {
+      :paired(Comparison { pair, outcome }) => {
+        meter = study.meter[pair.meter]
+        partner = study.reference[pair.reference]
+        write_row(edit out, meter.solution, meter, partner, outcome_cells(study, outcome))
+      }
+      :unpaired(:meter, at) =>
+        write_row(edit out, study.meter[at].solution, study.meter[at], none, unpaired)
+      :unpaired(:reference, at) =>
+        write_row(edit out, study.reference[at].solution, none, study.reference[at], unpaired)
     }
   }
 

@@ -20,6 +20,32 @@ pub fn study_of(words: Str, grid: Str = three_zones) -> Study {
   Study.new(zones.parse(grid), meter, reference, 5m)
 }
 
+// Any two of the numbers are in a zone, on a border or outside every zone of `three_zones`.
+pub table Display | cell: Str {
+  small           | "80"
+  medium          | "100"
+  large           | "120"
+  huge            | "900"
+  high            | "HI"
+  low             | "LO"
+}
+
+pub type Minute = Int where 0 <= it <= 20
+
+// A reading for tests to generate. It has few solutions and times, so that readings compete.
+pub data Sample { solution: Bool, minute: Minute, display: Display }
+
+fn log_from(samples: [Sample]) -> List<Reading> {
+  rows = samples.map(
+    sample => "{sample.solution},2027-01-07 09:{sample.minute.zero_pad(2)},{sample.display.cell}\n"
+  )
+  logs.parse("solution,time,value\n{rows.join("")}")
+}
+
+pub fn study_from(meter: [Sample], reference: [Sample]) -> Study {
+  Study.new(zones.parse(three_zones), log_from(meter), log_from(reference), 5m)
+}
+
 // Returns the words of each text element in an SVG, joined by bars.
 pub fn texts_in(picture: Str) -> Text {
   pieces = picture.split_text("</text>").list()

@@ -1,5 +1,5 @@
-import ./samples { study_of }
-import ./shapes { point, three_zones }
+import ./samples { Sample, study_from, study_of }
+import ./shapes { point }
 
 test "each pair is counted in its zone, or outside them all" {
   found = study_of("100,100 100,110 100,120 100,50 300,300")
@@ -21,32 +21,8 @@ test "a reading with no partner is still counted" {
   expect found.fates(:reference) == [:unpaired, :plotted]
 }
 
-table Display | cell: Str {
-  small       | "80"
-  medium      | "100"
-  huge        | "900"
-  high        | "HI"
-  low         | "LO"
-}
-
-type Minute = Int where 0 <= it <= 20
-
-fn log_of(entries: [(Bool, Minute, Display)]) -> List<Reading> {
-  rows = entries.map(
-    ((
-      solution,
-      minute,
-      display,
-    )) => "{solution},2027-01-07 09:{minute.zero_pad(2)},{display.cell}\n"
-  )
-  logs.parse("solution,time,value\n{rows.join("")}")
-}
-
-test "the counts of pairs and of readings agree" (
-  meter: List<(Bool, Minute, Display)>,
-  reference: List<(Bool, Minute, Display)>,
-) {
-  found = Study.new(zones.parse(three_zones), log_of(meter), log_of(reference), 5m)
+test "the counts of pairs and of readings agree" (meter: List<Sample>, reference: List<Sample>) {
+  found = study_from(meter, reference)
   plotted = found.count_in(0) + found.count_in(1) + found.count_in(2) + found.count_in(none)
   expect found.points().size == plotted
   expect found.fates(:meter).count(fate => fate == :plotted) == plotted
