@@ -7,6 +7,8 @@ pub data Point { x: Amount, y: Amount }
 
 pub data Edge { start: Point, end: Point }
 
+pub fn Edge.reversed(self) -> Edge { Edge { start: @end, end: @start } }
+
 pub fn Point.text(self) -> Text { "({amounts.text(@x)}, {amounts.text(@y)})" }
 
 pub fn Edge.text(self) -> Text { "from {@start.text()} to {@end.text()}" }
@@ -33,6 +35,15 @@ pub spec fn is_right_of(edge: Edge, point: Point) -> Bool {
   (a.y <= point.y < b.y and signed_area(a, b, point) > 0)
     or (b.y <= point.y < a.y and signed_area(a, b, point) < 0)
 }
+
+// Whether the other edge has an end on each side of this edge's line.
+spec fn straddles(other: Edge, edge: Edge) -> Bool {
+  at_start = signed_area(edge.start, edge.end, other.start)
+  at_end = signed_area(edge.start, edge.end, other.end)
+  at_start < 0 < at_end or at_end < 0 < at_start
+}
+
+pub spec fn cut_through_each_other(a: Edge, b: Edge) -> Bool { straddles(a, b) and straddles(b, a) }
 
 // Where a point is, for someone who looks along an edge from its start.
 pub type Side = left | in_line | right
@@ -70,5 +81,7 @@ fn Edge.separates(self, a: Point, b: Point) -> Bool {
 
 // Whether two edges cut through each other. Touching, or running along each other, doesn't count.
 pub fn Edge.crosses(self, other: Edge) -> Bool {
+  claim result == cut_through_each_other(self, other)
+
   @separates(other.start, other.end) and other.separates(@start, @end)
 }

@@ -1,8 +1,46 @@
 // Polygons whose outlines neither cross nor touch themselves. They may be concave.
-import ./geometry { Edge, Point, is_right_of, lies_on }
+part proofs/polygons
+
+import ./geometry { Edge, Point, cut_through_each_other, is_right_of, lies_on }
 
 // The edges run counterclockwise, so the inside is on the left of each.
 pub type Polygon { pub readonly edges: List<Edge> }
+  claim @edges.size >= 3 and is_closed(@edges)
+  claim is_simple(@edges)
+
+spec fn after(at: Int, size: Int) -> Int {
+  if at + 1 == size { 0 } else { at + 1 }
+}
+
+spec fn is_closed(edges: [Edge]) -> Bool {
+  every at, edge in edges { edge.end == edges[after(at, edges.size)].start }
+}
+
+// Whether an edge doesn't cross the other, and only ends on it if that's itself or the next.
+spec fn is_clear_of(edges: [Edge], at: Int, other_at: Int) -> Bool {
+  not cut_through_each_other(edges[at], edges[other_at])
+    and (other_at == at
+      or other_at == after(at, edges.size)
+      or not lies_on(edges[other_at], edges[at].end))
+}
+
+spec fn is_simple(edges: [Edge]) -> Bool {
+  every at in 0..edges.size {
+    every other_at in 0..edges.size { is_clear_of(edges, at, other_at) }
+  }
+}
+
+// The outline that a list of corners describes: from each to the next, and from the last to the
+// first.
+spec fn outline(corners: [Point]) -> [Edge] {
+  range_list(0, corners.size)
+    .map(at => Edge { start: corners[at], end: corners[after(at, corners.size)] })
+}
+
+// Whether the polygon has the same border and the same inside as the outline through these corners.
+pub spec fn has_shape(polygon: Polygon, corners: [Point]) -> Bool {
+  are_same_shape(polygon.edges, outline(corners))
+}
 
 pub type Flaw = too_few_corners | crosses_itself(Edge, Edge) | touches_itself(Point)
 
@@ -15,6 +53,8 @@ pub fn Flaw.message(self) -> Text {
 }
 
 fn edges_around(corners: [Point]) -> List<Edge> {
+  claim result == outline(corners) and is_closed(result)
+
   List.filled_by(corners.size, at => Edge {
     start: corners[at],
     end: corners[(at + 1) % corners.size],
@@ -22,10 +62,19 @@ fn edges_around(corners: [Point]) -> List<Edge> {
 }
 
 fn find_flaw(edges: [Edge]) -> Flaw? {
+  claim (result is none) == (edges.size >= 3 and is_simple(edges))
+
   if edges.size < 3 { return :too_few_corners }
   for at, edge in edges {
+    invariant every done in 0..at {
+      every other_at in 0..edges.size { is_clear_of(edges, done, other_at) }
+    }
+
     next_at = (at + 1) % edges.size
+    prove next_at == after(at, edges.size)
     for other_at, other in edges {
+      invariant every done in 0..other_at { is_clear_of(edges, at, done) }
+
       if other_at == at { continue }
       if other_at > at and edge.crosses(other) { return :crosses_itself(edge, other) }
       if other_at != next_at and other.has(edge.end) { return :touches_itself(edge.end) }
@@ -43,21 +92,61 @@ fn runs_counterclockwise(edges: [Edge]) -> Bool {
 
 // The corners may run either way around. One may be given twice in a row, or again at the end.
 pub fn Polygon.new(corners: [Point]) -> Polygon {
-  edges = edges_around(corners).filter(edge => edge.start != edge.end)
+  claim if succeeds { has_shape(result, corners) }
+
+  edges = without_stops(edges_around(corners))
   if find_flaw(edges) is some(flaw) { fail flaw }
-  if runs_counterclockwise(edges) { return Polygon { edges } }
-  Polygon { edges: edges.reversed().map(edge => Edge { start: edge.end, end: edge.start }) }
+  Polygon { edges: if runs_counterclockwise(edges) { edges } else { turned_around(edges) } }
 }
 
-pub fn Polygon.corners(self) -> List<Point> { @edges.map(edge => edge.start) }
+// Drops the edges of no length, which a repeated corner makes.
+fn without_stops(edges: [Edge]) -> List<Edge> {
+  proved require is_closed(edges)
+  claim is_closed(result)
+  claim if result.size > 0 { are_same_shape(result, edges) }
 
-pub spec fn is_on_border(polygon: Polygon, point: Point) -> Bool {
-  any edge in polygon.edges { lies_on(edge, point) }
+  proof stops_can_be_dropped(edges)
+  edges.filter(edge => edge.start != edge.end)
 }
+
+fn turned_around(edges: [Edge]) -> List<Edge> {
+  proved require is_closed(edges) and is_simple(edges)
+  claim result.size == edges.size
+  claim is_closed(result)
+  claim is_simple(result)
+  claim are_same_shape(result, edges)
+
+  turned = edges.reversed().map(edge => edge.reversed())
+  proof turning_keeps_it_simple(edges, turned)
+  proof turning_keeps_the_shape(edges, turned)
+  turned
+}
+
+pub fn Polygon.corners(self) -> List<Point> {
+  claim outline(result) == @edges
+
+  @edges.map(edge => edge.start)
+}
+
+spec fn is_on_any(edges: [Edge], point: Point) -> Bool {
+  any edge in edges { lies_on(edge, point) }
+}
+
+spec fn crossings(edges: [Edge], point: Point) -> Int {
+  edges.count(edge => is_right_of(edge, point))
+}
+
+spec fn are_same_shape(a: [Edge], b: [Edge]) -> Bool {
+  every point: Point {
+    is_on_any(a, point) == is_on_any(b, point) and crossings(a, point) == crossings(b, point)
+  }
+}
+
+pub spec fn is_on_border(polygon: Polygon, point: Point) -> Bool { is_on_any(polygon.edges, point) }
 
 // The even-odd rule: a ray from a point inside crosses the outline an odd number of times.
 pub spec fn is_covered(polygon: Polygon, point: Point) -> Bool {
-  is_on_border(polygon, point) or polygon.edges.count(edge => is_right_of(edge, point)) % 2 == 1
+  is_on_border(polygon, point) or crossings(polygon.edges, point) % 2 == 1
 }
 
 // Whether the point is inside the polygon or on its border.
