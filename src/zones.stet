@@ -3,7 +3,7 @@ import json { Json }
 import ./amounts { Amount }
 import ./geometry { Point }
 import ./overlaps { Overlap }
-import ./polygons { Flaw, Polygon, is_covered, is_on_border }
+import ./polygons { Flaw, Polygon, has_shape, is_covered, is_on_border }
 
 pub data Zone { name: Text, meaning: Text, polygons: List<Polygon> }
 
@@ -38,9 +38,25 @@ pub fn GridError.message(self) -> Text {
   }
 }
 
+spec fn corners_of(outline: [(Amount, Amount)]) -> [Point] {
+  outline.map(((x, y)) => Point { x, y })
+}
+
+spec fn is_as_written(zone: Zone, entry: ZoneEntry) -> Bool {
+  zone.name == entry.name
+    and zone.meaning == entry.meaning
+    and zone.polygons.size == entry.polygons.size
+    and every at, polygon in zone.polygons { has_shape(polygon, corners_of(entry.polygons[at])) }
+}
+
 fn build_zone(entry: ZoneEntry) -> Zone {
+  claim if succeeds { is_as_written(result, entry) }
+
   var built = List<Polygon>()
   for at, outline in entry.polygons {
+    invariant built.size == at
+      and every done, polygon in built { has_shape(polygon, corners_of(entry.polygons[done])) }
+
     polygon = Polygon.new(outline.map(((x, y)) => Point { x, y })) catch flaw {
       fail GridError.bad_polygon(Place { zone: entry.name, number: at + 1 }, flaw)
     }
@@ -67,13 +83,27 @@ fn refuse_overlaps(zones: [Zone]) {
   }
 }
 
-pub fn parse(text: Str) -> Grid {
-  file = json.decode_strict<GridFile>(text.trim_prefix("\u{feff}")) catch error {
+fn decode(text: Str) -> GridFile {
+  json.decode_strict<GridFile>(text.trim_prefix("\u{feff}")) catch error {
     fail GridError.bad_json("{error}")
   }
+}
 
+pub fn parse(text: Str) -> Grid {
+  // The zones are the file's, in its order, and each polygon has the shape of the corners there.
+  claim if succeeds {
+    decode(text) returns written
+      and result.unit == written.unit
+      and result.zones.size == written.zones.size
+      and every severity, zone in result.zones { is_as_written(zone, written.zones[severity]) }
+  }
+
+  file = decode(text)
   var zones = List<Zone>()
-  for entry in file.zones {
+  for severity, entry in file.zones {
+    invariant zones.size == severity
+      and every done, zone in zones { is_as_written(zone, file.zones[done]) }
+
     if zones.any(zone => zone.name == entry.name) { fail GridError.repeated_name(entry.name) }
     zones.push(build_zone(entry))
   }
