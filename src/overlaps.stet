@@ -3,8 +3,8 @@
 // An area that they share has corners of its own. Each is either where two edges cross, or a corner
 // of one of the polygons. So it's enough to look in those places, and no new point is ever computed
 // or rounded.
-import ./geometry { Edge, Point }
-import ./polygons { Polygon }
+import ./geometry { Edge, Point, cut_through_each_other, lies_on }
+import ./polygons { Polygon, is_covered, is_on_border }
 
 pub type Overlap = edges_cross(Edge, Edge) | beside_corner(Point)
 
@@ -43,14 +43,39 @@ fn Wedge.overlaps(self, other: Wedge) -> Bool {
 
 // Returns none if the point isn't on the polygon's border.
 fn wedge_at(polygon: Polygon, tip: Point) -> Wedge? {
+  claim never panics
+
+  // Each edge starts where another ends, so if one leaves the tip, one arrives there.
+  prove every at, edge in polygon.edges {
+    polygon.edges[if at == 0 { polygon.edges.size - 1 } else { at - 1 }].end == edge.start
+  }
+
+  prove every edge in polygon.edges { lies_on(edge, edge.end) }
+
   leaving = try polygon.edges.first_where(edge => edge.has(tip) and edge.end != tip)
   arriving = polygon.edges.first_where(edge => edge.has(tip) and edge.start != tip)
     else panic("an outline is closed")
   Wedge { tip, first: leaving.end, last: arriving.start }
 }
 
+spec fn has_no_corner_inside(a: Polygon, b: Polygon) -> Bool {
+  every edge in a.edges { is_on_border(b, edge.end) or not is_covered(b, edge.end) }
+}
+
+// Whether neither polygon has an edge that crosses one of the other's, or a corner inside it. Two
+// that pass can still overlap where they touch, as two equal ones do. Only the wedges find that.
+pub spec fn stay_outside_each_other(a: Polygon, b: Polygon) -> Bool {
+  (every edge in a.edges {
+    every other in b.edges { not cut_through_each_other(edge, other) }
+  })
+    and has_no_corner_inside(a, b)
+    and has_no_corner_inside(b, a)
+}
+
 // Returns a corner of `a` beside which both polygons cover some area.
 fn find_corner_in_both(a: Polygon, b: Polygon) -> Point? {
+  claim if result is none { has_no_corner_inside(a, b) }
+
   for at, arriving in a.edges {
     corner = arriving.end
     if not b.covers(corner) { continue }
@@ -63,6 +88,9 @@ fn find_corner_in_both(a: Polygon, b: Polygon) -> Point? {
 }
 
 pub fn find_overlap(a: Polygon, b: Polygon) -> Overlap? {
+  claim never panics
+  claim if result is none { stay_outside_each_other(a, b) }
+
   for edge in a.edges {
     if b.edges.first_where(other => edge.crosses(other)) is some(other) {
       return :edges_cross(edge, other)

@@ -109,3 +109,46 @@ test "overlaps are those that a plain model finds" {
 
   expect 1_000 < overlapping < 4_000  // Both answers were tried often.
 }
+
+// The corners of a polygon with up to eight, on a grid of 5 by 5.
+fn random_corners(edit rng: random.Rng) -> List<(Int, Int)> {
+  (size, count) = (2 + rng.below(4), 3 + rng.below(6))
+  (left, bottom) = (rng.below(6 - size), rng.below(6 - size))
+  loop {
+    corners = List.filled_by(
+      3 + rng.below(count - 2),
+      _ => (left + rng.below(size), bottom + rng.below(size)),
+    )
+    _ = placed(corners, :plain) catch _ { continue }
+    return corners
+  }
+}
+
+// Ways to move the plane that can't make or remove an overlap.
+type Placement = plain | tiny | mirrored | huge_and_thin
+
+fn placed(corners: [(Int, Int)], placement: Placement) -> Polygon {
+  huge = 200_000_000_000_000_000
+  Polygon.new(corners.map(((x, y)) => {
+    (x_units, y_units) = match placement {
+      :plain => (x * 1_000_000_000, y * 1_000_000_000)
+      :tiny => (x - 2, y - 2)
+      :mirrored => (y * 1_000_000_000, x * 1_000_000_000)
+      :huge_and_thin => (huge * (x - y) + x, huge * (x - y) + 2 * x)
+    }
+
+    point("{x_units}e-9,{y_units}e-9")
+  }))
+}
+
+test "the answer is the model's at any scale, and even for slivers" (seed: u64) {
+  var rng = random.new(seed)
+  for _ in 0..20 {
+    a = random_corners(edit rng)
+    b = random_corners(edit rng)
+    expected = share_area(lines_of(placed(a, :plain)), lines_of(placed(b, :plain)))
+    for placement in Placement.all {
+      expect (find_overlap(placed(a, placement), placed(b, placement)) is not none) == expected
+    }
+  }
+}

@@ -7,6 +7,7 @@ import ./geometry { Edge, Point, cut_through_each_other, is_right_of, lies_on }
 pub type Polygon { pub readonly edges: List<Edge> }
   claim @edges.size >= 3 and is_closed(@edges)
   claim is_simple(@edges)
+  claim every edge in @edges { edge.start != edge.end }
 
 spec fn after(at: Int, size: Int) -> Int {
   if at + 1 == size { 0 } else { at + 1 }

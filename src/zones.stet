@@ -2,14 +2,26 @@
 import json { Json }
 import ./amounts { Amount }
 import ./geometry { Point }
-import ./overlaps { Overlap }
+import ./overlaps { Overlap, stay_outside_each_other }
 import ./polygons { Flaw, Polygon, has_shape, is_covered, is_on_border }
 
 pub data Zone { name: Text, meaning: Text, polygons: List<Polygon> }
 
-// The zones go from the least serious to the most, so a zone's position is its severity. Only
-// `parse` makes a Grid, and it refuses polygons that overlap.
+// The zones go from the least serious to the most, so a zone's position is its severity.
 pub type Grid { pub readonly unit: Text, pub readonly zones: List<Zone> }
+  claim have_no_overlap(polygons_of(@zones))
+
+spec fn polygons_of(zones: [Zone]) -> [Polygon] { zones.flat_map(zone => zone.polygons) }
+
+// This is of any two polygons, whether they're in one zone or in two.
+spec fn have_no_overlap(polygons: [Polygon]) -> Bool {
+  every j in 0..polygons.size {
+    every i in 0..j {
+      overlaps.find_overlap(polygons[i], polygons[j]) is none
+        and stay_outside_each_other(polygons[i], polygons[j])
+    }
+  }
+}
 
 type Name = Text where not it.is_blank(), "can't be blank"
 type Outlines = List<List<(Amount, Amount)>> where it.size > 0, "needs at least one polygon"
@@ -68,9 +80,18 @@ fn build_zone(entry: ZoneEntry) -> Zone {
 }
 
 fn refuse_overlaps(zones: [Zone]) {
+  claim succeeds == have_no_overlap(polygons_of(zones))
+
   var checked = List<(Place, Polygon)>()
-  for zone in zones {
+  for severity, zone in zones {
+    invariant checked.map(entry => entry.1) == polygons_of(zones[..severity])
+    invariant have_no_overlap(checked.map(entry => entry.1))
+
     for at, polygon in zone.polygons {
+      invariant checked.map(entry => entry.1)
+        == polygons_of(zones[..severity]) + zone.polygons[..at]
+      invariant have_no_overlap(checked.map(entry => entry.1))
+
       place = Place { zone: zone.name, number: at + 1 }
       for (other_place, other) in checked {
         if overlaps.find_overlap(other, polygon) is some(overlap) {
