@@ -1,7 +1,7 @@
 // Polygons whose outlines neither cross nor touch themselves. They may be concave.
 part proofs/polygons
 
-import ./geometry { Edge, Point, cut_through_each_other, is_right_of, lies_on }
+import ./geometry { Edge, Point, cut_through_each_other, is_right_of, lies_on, signed_area }
 
 // The edges run counterclockwise, so the inside is on the left of each.
 pub type Polygon { pub readonly edges: List<Edge> }
@@ -148,6 +148,27 @@ pub spec fn is_on_border(polygon: Polygon, point: Point) -> Bool { is_on_any(pol
 // The even-odd rule: a ray from a point inside crosses the outline an odd number of times.
 pub spec fn is_covered(polygon: Polygon, point: Point) -> Bool {
   is_on_border(polygon, point) or crossings(polygon.edges, point) % 2 == 1
+}
+
+// This checks the rule above against another that has no ray. A counterclockwise triangle covers
+// just the points that aren't to the right of any of its edges.
+pub proof fn triangle_covers_its_inside(triangle: Polygon, point: Point) {
+  require triangle.edges.size == 3
+
+  spec a = triangle.edges[0].start
+  spec b = triangle.edges[1].start
+  spec c = triangle.edges[2].start
+
+  require signed_area(a, b, c) > 0
+
+  claim is_covered(triangle, point)
+    == (signed_area(a, b, point) >= 0
+      and signed_area(b, c, point) >= 0
+      and signed_area(c, a, point) >= 0)
+
+  prove triangle.edges
+    == [Edge { start: a, end: b }, Edge { start: b, end: c }, Edge { start: c, end: a }]
+  ray_agrees_with_sides(a, b, c, point)
 }
 
 // Whether the point is inside the polygon or on its border.

@@ -1,3 +1,4 @@
+import random
 import ./shapes { point, polygon }
 
 test "a concave polygon covers its inside and its border, whichever way it runs" {
@@ -45,4 +46,18 @@ test "an outline that has no single inside is refused" {
   expect polygon(
     each(flat, spike, pinched, figure_of_eight, twice_around)
   ) fails Flaw.touches_itself(_)
+}
+
+// The overlap check relies on this, and the code decides it from a single corner.
+test "any outline that's accepted has a positive area" (seed: u64) {
+  var rng = random.new(seed), accepted = 0
+  while accepted < 20 {
+    corners = List.filled_by(3 + rng.below(6), _ => point("{rng.below(5)},{rng.below(5)}"))
+    edges = (Polygon.new(corners) catch _ { continue }).edges
+    expect edges.sum(
+      edge => i128(edge.start.x.units) * edge.end.y.units
+        - i128(edge.end.x.units) * edge.start.y.units
+    ) > 0
+    accepted += 1
+  }
 }

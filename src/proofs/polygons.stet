@@ -73,3 +73,24 @@ proof fn turning_keeps_the_point(edges: [Edge], turned: [Edge], point: Point) {
     turning_keeps_the_point(edges[1..], turned[..turned.size - 1], point)
   }
 }
+
+proof fn ray_agrees_with_sides(a: Point, b: Point, c: Point, point: Point) {
+  require signed_area(a, b, c) > 0
+
+  spec ab = Edge { start: a, end: b }
+  spec bc = Edge { start: b, end: c }
+  spec ca = Edge { start: c, end: a }
+  spec crossed =
+    Int(is_right_of(ab, point)) + Int(is_right_of(bc, point)) + Int(is_right_of(ca, point))
+  claim (lies_on(ab, point) or lies_on(bc, point) or lies_on(ca, point) or crossed % 2 == 1)
+    == (signed_area(a, b, point) >= 0
+      and signed_area(b, c, point) >= 0
+      and signed_area(c, a, point) >= 0)
+
+  // The point is the mean of the corners, each weighted by the area that's opposite it.
+  (u, v, w) = (signed_area(b, c, point), signed_area(c, a, point), signed_area(a, b, point))
+  (x, y) = (point.x.units, point.y.units)
+  prove u + v + w == signed_area(a, b, c)
+  prove u * (a.x.units - x) + v * (b.x.units - x) + w * (c.x.units - x) == 0
+  prove u * (a.y.units - y) + v * (b.y.units - y) + w * (c.y.units - y) == 0
+}
