@@ -8,16 +8,42 @@ pub fn bias_of(point: Point) -> Units { point.y.units - point.x.units }
 // The pairs whose reference value is from `low` up to, but not including, `high`.
 pub data Band { low: Int, high: Int, points: List<Point> = [] }
 
+spec fn is_in_band(range: Axis, at: Int, x: Int) -> Bool {
+  (low, high) = (range.low + at * range.step, range.low + (at + 1) * range.step)
+  low <= x < high or (at == range.intervals - 1 and x == high)
+}
+
+fn find_band(range: Axis, x: Int) -> Int {
+  claim every at in 0..range.intervals { is_in_band(range, at, x) == (at == result) }
+
+  if x == range.tick(range.intervals) { return range.intervals - 1 }
+  (x - range.low).floor_div(range.step)
+}
+
 // Makes a band between each two ticks of an axis that reaches every point. The last band includes
 // its upper end.
 pub fn bands(points: [Point], range: Axis) -> List<Band> {
+  claim result.size == range.intervals
+  claim every at, band in result {
+    band.low == range.low + at * range.step
+      and band.high == band.low + range.step
+      and band.points == points.filter(point => is_in_band(range, at, point.x.units))
+  }
+
+  // No pair is left out, or in two bands.
+  claim result.sum(band => band.points.size) == points.size
+
   var found =
     List.filled_by(range.intervals, at => Band { low: range.tick(at), high: range.tick(at + 1) })
-  top = range.tick(range.intervals)
-  for point in points {
-    x = point.x.units
-    at = if x == top { range.intervals - 1 } else { (x - range.low).floor_div(range.step) }
-    found[at].points.push(point)
+  for done, point in points {
+    invariant found.size == range.intervals and found.sum(band => band.points.size) == done
+    invariant every at, band in found {
+      band.low == range.low + at * range.step
+        and band.high == band.low + range.step
+        and band.points == points[..done].filter(other => is_in_band(range, at, other.x.units))
+    }
+
+    found[find_band(range, point.x.units)].points.push(point)
   }
 
   found
@@ -26,6 +52,7 @@ pub fn bands(points: [Point], range: Axis) -> List<Band> {
 // Rounds a half away from zero.
 fn divide(total: i128, divisor: i128) -> i128 {
   require divisor > 0
+  claim -divisor <= 2 * (result * divisor - total) <= divisor
 
   (2 * total + if total < 0 { -divisor } else { divisor }) / (2 * divisor)
 }
@@ -42,6 +69,15 @@ fn Band.places(self) -> decimal.Places { (12 - "{@high - @low}".size).clamp(0, 9
 // Each of the following is none if the band has too few pairs to give it.
 
 pub fn Band.mean(self) -> Int? {
+  claim (result is none) == @points.is_empty()
+
+  // It's the mean of meter minus reference, to the nearest unit.
+  claim if result is some(mean) {
+    -@points.size
+      <= 2 * (mean * @points.size - @points.sum(point => point.y.units - point.x.units))
+      <= @points.size
+  }
+
   if @points.is_empty() { return none }
   Int(divide(@total_bias(), @points.size))
 }
