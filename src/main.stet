@@ -107,6 +107,17 @@ fn write(file: cli.File?, text: Str) {
 }
 
 fn run(options: Options) {
+  // Nothing is saved or printed until every input is accepted, and the outputs are found safe.
+  claim before write(_, _) {
+    read_study(options) returned _ and refuse_to_overwrite(options) returned _
+  }
+
+  claim never uses files except [files.read, write]
+  claim never uses Stdout except [write]
+
+  // An output that's lost is never passed off as a success.
+  claim if succeeds { write never failed and write(file: options.out) returned _ }
+
   study = read_study(options)
   refuse_to_overwrite(options)
   if options.pairs is some(file) { write(file, listing.to_csv(study)) }

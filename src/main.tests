@@ -44,6 +44,13 @@ test "the window decides which readings pair" with scenarios {
   })
 }
 
+test "the default window is exactly 5 minutes" with scenarios {
+  with_tool(() => {
+    write_file("r.csv", reference_log.replace("09:15", "09:15:00.000001"))
+    expect dots_with("") == 2
+  })
+}
+
 test "the chart is printed, or saved with --out" with scenarios {
   with_tool(() => {
     printed = run_command("{inputs} --title Lot7")
@@ -67,6 +74,12 @@ test "--pairs saves the list of pairs" with scenarios {
       S4,,,6,50,unpaired,
 
       """
+  })
+}
+
+test "a list that can't be saved is reported" with scenarios {
+  with_tool(() => {
+    expect run_command("{inputs} -o c.svg --pairs nowhere/p.csv").exit_code == 3
   })
 }
 
@@ -115,6 +128,27 @@ test "zones that overlap stop the command" with scenarios {
     place = "both cover the area beside (200, 160)"
     expect run_command(inputs)
       == refusal(1, "z.json: polygon 1 of zone Good overlaps polygon 1 of zone Low: {place}")
+  })
+}
+
+test "a refused input leaves earlier outputs as they were" with scenarios {
+  with_tool(() => {
+    (name, text) = each(
+      ("z.json", three_zones.replace("[200, 0], [200, 160]", "[200, 0], [200, 161]")),
+      ("m.csv", meter_log.replace("110", "")),
+      ("r.csv", reference_log.replace(":15", ":15Z")),
+    )
+    write_file(name, text)
+    write_file("c.svg", "old chart")
+    expect run_command("{inputs} -o c.svg --pairs p.csv").exit_code == 1
+    expect read_file("c.svg") == "old chart" and read_file("p.csv") is none
+  })
+}
+
+test "pairs that are all high or low give no warning" with scenarios {
+  with_tool(() => {
+    write_file("m.csv", "solution,time,value\nS2,2027-01-07 09:20,HI")
+    expect run_command("{inputs} -o c.svg") == CommandResult {}
   })
 }
 
