@@ -31,6 +31,7 @@ test "the table shows every count" {
 test "rounding never hides a pair" {
   expect share(1, 5_000) == "<0.1%" and share(4_999, 5_000) == ">99.9%"
   expect share(0, 5_000) == "0.0%" and share(5_000, 5_000) == "100.0%"
+  expect share(1, 1_000) == "0.1%" and share(999, 1_000) == "99.9%"
   expect share(1, 16) == "6.3%" and share(0, 0) == "–"
 }
 

@@ -12,6 +12,11 @@ test "every reading is listed once" {
   ]
 }
 
+test "a value is listed with every digit" {
+  expect to_csv(study_of("999999999.999999999,0.000000001")).lines()[1]
+    == "S1,2,0.000000001,2,999999999.999999999,outside every zone,"
+}
+
 test "a spreadsheet won't run a name as a formula" {
   expect to_csv(study_of("9,9", three_zones.replace("Good", "=A1"))).contains("'=A1")
 }

@@ -1,3 +1,5 @@
+import time
+
 fn log_of(rows: Str) -> List<Reading> { parse("solution,time,value\n{rows}") }
 
 fn value_of(cell: Str) -> Value { log_of("S1,2027-01-07 09:00,{cell}")[0].value }
@@ -14,6 +16,40 @@ test "columns are found by name, and blank rows are skipped" {
     parse("\u{feff}Value, Time ,Lot,SOLUTION\r\n\r\n,,,\r\n 5.5 ,2027-01-07 09:00,7, S1\r\n")
   expect readings.map(reading => (reading.line, reading.solution, reading.value.text()))
     == [(4, "S1", "5.5")]
+}
+
+test "a solution keeps its case and its inner spaces, and loses those around it" {
+  expect log_of("\u{a0}Lot 7b\t,2027-01-07 09:00,1")[0].solution == "Lot 7b"
+}
+
+type MicrosOfYear = Int where 0 <= it < 365 * 86_400_000_000
+type Row = blank | reading(solution: Bool, micros: MicrosOfYear, value: Value, is_repeated: Bool)
+
+test "each row is read once and exactly, with its own line" (rows: List<Row>) {
+  start = time_of("2027-01-01 00:00Z").moment
+  var text = "", line = 2, expected = List<Reading>()
+  for row in rows {
+    :reading(solution, micros, value, is_repeated) = row else {
+      text.add(",,\n")
+      line += 1
+      continue
+    }
+
+    moment = start + micros * 1us
+    for _ in 0..1 + Int(is_repeated) {
+      text.add("{solution},{time.Timestamp.of(moment)},{value.text()}\n")
+      expected.push(Reading {
+        line,
+        solution: "{solution}",
+        time: Time { moment, has_offset: true },
+        value,
+      })
+
+      line += 1
+    }
+  }
+
+  expect log_of(text) == expected
 }
 
 test "high and low readings have no number" {
@@ -34,10 +70,9 @@ test "a time needs both a real date and a time of day" {
 }
 
 test "a value is never guessed or rounded" {
-  expect value_of(each("", "E-3", ">", "100 mg/dL", "inf")) fails LogError {
-    line: 2,
-    problem: :bad_value(_),
-  }
+  expect value_of(
+    each("", "E-3", ">", "100 mg/dL", "inf", "Hct", "low battery", ">max", "<<5")
+  ) fails LogError { line: 2, problem: :bad_value(_) }
 
   expect value_of(each("5.0000000001", "1e10")) fails LogError {
     line: 2,

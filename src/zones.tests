@@ -37,6 +37,7 @@ test "a polygon that crosses itself is refused" {
 
 test "a file of the wrong shape is refused" {
   expect complaint(three_zones.replace("Low", "Good")) == "two zones are named Good"
+  expect complaint(three_zones.replace("Low", "High")) == "two zones are named High"
   (from, to) = each(
     ("meaning", "meening"),
     ("Low", " "),
