@@ -71,7 +71,8 @@ fn draw_strip(plot: Plot, strip: Strip, marks: [Mark], edges: LabelEdges) -> Htm
   label = if strip.is_across {
     svg.text(edges.left - 7.0, center.y + 4.0, strip.label, Font { ..font, anchor: :end })
   } else {
-    svg.text(center.x, edges.bottom + 18.0, strip.label, Font { ..font, anchor: :middle })
+    // It's a line below the ticks' numbers, since a long one at either end reaches under the strip.
+    svg.text(center.x, edges.bottom + 32.0, strip.label, Font { ..font, anchor: :middle })
   }
 
   diamonds = marks.map(mark => {

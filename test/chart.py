@@ -67,7 +67,8 @@ def random_study(rng):
         x = rng.choice([rng.randint(0, 100), 10 * rng.randint(0, 10)])
         rows.append((reading(x, reach), reading(x + lean + rng.randint(-9, 9), reach)))
     points = [row for row in rows if all(map(is_number, row))]
-    return SimpleNamespace(zones=zones, rows=rows, points=points)
+    meaning = "some words " * rng.choice([0, 1, 12])
+    return SimpleNamespace(zones=zones, meaning=meaning, rows=rows, points=points)
 
 
 def draw(study, window):
@@ -77,7 +78,10 @@ def draw(study, window):
             for at, row in enumerate(study.rows):
                 if row[side] is not None:
                     log.write(f"S{at},2027-01-07 09:00,{row[side]}\n")
-    zones = [{"name": name, "polygons": polygons} for name, polygons in study.zones.items()]
+    zones = [
+        {"name": name, "meaning": study.meaning, "polygons": polygons}
+        for name, polygons in study.zones.items()
+    ]
     with open("zones.json", "w") as file:
         json.dump({"unit": "mM", "zones": zones}, file, default=float)
     options = f"--meter meter.csv --reference reference.csv --zones zones.json --window {window}"
@@ -93,7 +97,8 @@ class Page:
         for order, element in enumerate(ElementTree.fromstring(svg).iter()):
             shape = SimpleNamespace(tag=element.tag.split("}")[1], words=element.text, order=order)
             for name, text in element.attrib.items():
-                setattr(shape, name, float(text) if re.fullmatch(r"-?[\d.]+", text) else text)
+                value = float(text) if re.fullmatch(r"-?[\d.]+", text) else text
+                setattr(shape, name.replace("-", "_"), value)
             if shape.tag == "polygon":
                 shape.corners = [tuple(map(float, xy.split(","))) for xy in shape.points.split()]
             if shape.tag == "rect":
@@ -210,7 +215,7 @@ def check_strips(page, study, plot):
             expected = [(plot.x(x),) for x, y in study.rows if y == word and is_number(x)]
         else:
             word = "HI" if strip.x > frame.right else "LO"
-            below = [t for t in page.texts if 0 < t.y - frame.bottom < 50]
+            below = [t for t in page.texts if 0 < t.y - frame.bottom < 64]
             labels = [t for t in below if strip.x < t.x < strip.right]
             drawn = [(y,) for x, y in centers if holds(strip, x, y)]
             expected = [(plot.y(y),) for x, y in study.rows if x == word and is_number(y)]
@@ -237,7 +242,8 @@ def check_readings(page, study):
     columns = {cell.x: cell.words for cell in page.cells_after(page.text("Reading"))}
     for label in {"All readings", *fates["Meter"], *fates["Reference"]}:
         shown = {columns[cell.x]: int(cell.words) for cell in page.cells_after(page.text(label))}
-        assert shown == {log: sum(label in (f, "All readings") for f in fates[log]) for log in fates}
+        for log, found in fates.items():
+            assert shown[log] == (len(found) if label == "All readings" else found.count(label))
 
 
 def check_bias(page, study, plot):
@@ -271,13 +277,35 @@ def check_bias(page, study, plot):
     assert not means
 
 
+def check_legible(page, plots):
+    """All of the page is in view, the dots can be seen, and no words run into others."""
+    root, paper = page.shapes[0], page.all("rect")[0]
+    assert [*map(float, root.viewBox.split())] == [0, 0, paper.width, paper.height]
+    layers = [group for group in page.all("g") if hasattr(group, "id")]
+    assert len(layers) == 2
+    assert all(layer.fill != paper.fill and layer.fill_opacity >= 0.5 for layer in layers)
+
+    boxes = []
+    for text in page.texts:
+        if (text.x, text.y) == (0, 0):
+            continue  # It's upright, and its group places it.
+        width = 0.5 * text.font_size * len(text.words)
+        left = text.x - width * {"start": 0, "middle": 0.5, "end": 1}[text.text_anchor]
+        top, right = text.y - 0.7 * text.font_size, left + width
+        assert holds(paper, left, top) and holds(paper, right, text.y), text
+        if not text.words.startswith("Z"):
+            assert not any(holds(p.frame, x, text.y) for p in plots for x in (left, right)), text
+        for other in boxes:
+            assert right < other[0] or other[2] < left or text.y < other[1] or other[3] < top, text
+        boxes.append((left, top, right, text.y))
+
+
 def check(seed):
     rng = random.Random(seed)
     study = random_study(rng)
     window, said = rng.choice([("5m", "5 min"), ("2h", "120 min"), ("45s", "45s"), ("0s", "0s")])
     page = draw(study, window)
     assert any(f"at most {said} apart" in text.words for text in page.texts)
-    assert all(holds(page.all("rect")[0], text.x, text.y) for text in page.texts)
 
     upper, lower = [rect for rect in page.all("rect") if rect.fill == "none"]
     scatter = read_plot(page, upper, "Meter (mM)")
@@ -291,6 +319,7 @@ def check(seed):
     check_strips(page, study, scatter)
     check_readings(page, study)
     check_bias(page, study, bias)
+    check_legible(page, [scatter, bias])
 
 
 for seed in range(CHARTS):
