@@ -36,7 +36,6 @@ pub fn bands(points: [Point], range: Axis) -> List<Band> {
   var found =
     List.filled_by(range.intervals, at => Band { low: range.tick(at), high: range.tick(at + 1) })
   for done, point in points {
-    invariant found.size == range.intervals and found.sum(band => band.points.size) == done
     invariant every at, band in found {
       band.low == range.low + at * range.step
         and band.high == band.low + range.step

@@ -50,8 +50,6 @@ fn wedge_at(polygon: Polygon, tip: Point) -> Wedge? {
     polygon.edges[if at == 0 { polygon.edges.size - 1 } else { at - 1 }].end == edge.start
   }
 
-  prove every edge in polygon.edges { lies_on(edge, edge.end) }
-
   leaving = try polygon.edges.first_where(edge => edge.has(tip) and edge.end != tip)
   arriving = polygon.edges.first_where(edge => edge.has(tip) and edge.start != tip)
     else panic("an outline is closed")

@@ -72,7 +72,6 @@ fn find_flaw(edges: [Edge]) -> Flaw? {
     }
 
     next_at = (at + 1) % edges.size
-    prove next_at == after(at, edges.size)
     for other_at, other in edges {
       invariant every done in 0..other_at { is_clear_of(edges, at, done) }
 

@@ -108,10 +108,7 @@ pub proof fn zone_counts_add_up(study: Study) {
       + study.count_in(none)
     == study.points().size
 
-  zones = study.grid.zones.size
-  count_by_zone(study, zones)
-  prove study.comparisons.count(comparison => is_in_first(zones, comparison)) + study.count_in(none)
-    == study.comparisons.count(comparison => is_plotted(comparison))
+  count_by_zone(study, study.grid.zones.size)
 }
 
 // What became of a reading.
@@ -159,7 +156,6 @@ pub fn Study.fates(self, side: Side) -> List<Fate> {
   log = @log(side)
   var fates = log.map(reading => fate_of(reading.value, none))
   for done, comparison in @comparisons {
-    invariant fates.size == log.size
     invariant every k in 0..done {
       fates[@comparisons[k].pair.position(side)]
         == fate_of(log[@comparisons[k].pair.position(side)].value, @comparisons[k].outcome)

@@ -108,8 +108,6 @@ pub fn Timeline.new(take groups: List<Group>) -> Timeline {
 
   var queue = Heap<Candidate>()
   for at in 1..groups.size {
-    invariant is_heap(queue.items(), goes_first)
-    invariant every candidate in queue.items() { is_candidate(groups, candidate) }
     invariant every later in 1..at {
       if can_meet(groups, later - 1, later) { is_queued(queue.items(), later - 1, later) }
     }

@@ -47,9 +47,7 @@ proof fn turning_keeps_it_simple(edges: [Edge], turned: [Edge]) {
     (own, other) = (edges.size - 1 - at, edges.size - 1 - other_at)
     previous = if own == 0 { edges.size - 1 } else { own - 1 }
     prove edges[previous].end == turned[at].end
-    prove is_clear_of(edges, own, other) and is_clear_of(edges, previous, other)
     crossing_ignores_direction(edges[own], edges[other])
-    direction_is_ignored(edges[other], turned[at].end)
   }
 }
 
