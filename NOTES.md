@@ -14,6 +14,7 @@
 4. A reading that's only high or low is counted separately, and never given a value.
 5. No chart is drawn over zones that overlap.
 6. No reading goes missing: each is counted once, whether it's in a zone, in none, high or low, or unpaired.
+7. Two readings that could pair are never both left unpaired.
 
 ## Other rules that a user would notice
 - Solutions' names have to match exactly, including their case, once spaces around them are dropped. Column names, HI and LO may be in any case.
@@ -30,4 +31,5 @@
 - A band's percentage is its mean bias over its mean reference value, and its SD is the sample standard deviation.
 - A zone's name is left off a polygon that it doesn't fit in. The count table is the key to the colors.
 - Logs that make no pairs still give a chart, with a warning on standard error.
+- An input that's refused leaves any earlier outputs as they were.
 - An output may not be an input, or the other output.

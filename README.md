@@ -43,14 +43,33 @@ Polygons may be concave, and may share edges and corners, but may not overlap or
 Numbers in all three files can have up to 9 decimal places, and go up to a billion. Any other is refused, and never rounded.
 
 ## What's proved, and what's tested
-Once the files have been read, these are proved for every input:
+The proofs start once the logs' rows and the zones' JSON have been read, and stop before anything becomes SVG or CSV. They hold for every input, in any run that finishes.
+
+**Pairing**
 - No reading is in more than one pair, and a pair's readings are of one solution and within the window.
-- A pair of numbers gets the most serious zone that its exact values are inside or on the border of, and gets no zone only if there's none. That arithmetic can't overflow.
+- Two readings that could pair are never both left unpaired. They're only kept apart by a closer pair, or by one that wins the tie.
+
+**Zones**
+- The zones are those of the file, in its order. Each polygon has the border and the inside of the corners written there, and doesn't cross or touch itself.
+- A pair of numbers gets the most serious zone that its exact values are inside or on the border of, and gets no zone only if there's none. That arithmetic can't overflow. "Inside" means that a ray from the point crosses the outline an odd number of times.
+- Every two polygons have passed the overlap check, which runs each time that zones are read. Two that pass have no edges that cross, and neither has a corner inside the other. That the check also finds the overlaps where outlines only touch, as two equal squares do, and that it lets mere neighbors pass, is only tested.
+
+**Counts**
 - A pair has a point only if both of its readings are numbers, and the point is those two numbers.
+- Each reading is counted once, as plotted, high, low, paired with a high or low, or unpaired. Each plotted pair is counted once, in its zone or outside them all. The rows of the count table hold those counts, and they add up to its totals.
+- The rows chosen for `--pairs` have each reading exactly once, and the same pairs and zones as the chart.
+- Each plotted pair is in just one bias band, the one for its reference value. The mean that a band's line is drawn from is that of meter minus reference, to 9 decimal places.
+
+**Outputs**
+- No chart or list is written until all three inputs have been accepted, and the check that no output is an input has passed.
 
 These are only tested:
-- That every pair which should be made is made, closest first. It's compared with a plain search.
-- Finding overlaps, which is compared with a model that works another way, and refusing a polygon that crosses itself.
-- Reading the files, the counts, the bias figures, the drawing and the list of pairs. test/large.py checks the built program's zones and counts for 100,000 pairs against exact fractions.
+- Reading the files, the options, and telling whether two names are one file.
+- The rest of the overlap check, including which way an outline runs. It's compared with a model that works another way, on shapes from the smallest scale to the largest.
+- The drawing, the shares, and the printed figures for bias. test/chart.py reads random charts by their own axes and key, and compares the marks, colors and figures with exact fractions.
+- Writing the rows of `--pairs` as CSV, which is read back for generated logs.
+- Large inputs. test/large.py checks the built program's zones and counts for 100,000 pairs against exact fractions.
+
+The longer lemmas are in src/proofs/, and `stet prove --list-claims` lists what's claimed.
 
 A million pairs take a few seconds and about 500 MB. The time to check the zones grows with the square of their corners, and is about 2 seconds for 20,000.
