@@ -34,6 +34,12 @@ ln -s meter.csv link.csv
 expect_exit 2 "$PROGRAM" --meter meter.csv --reference reference.csv --zones zones.json -o link.csv
 expect_text err 'would overwrite meter.csv'
 
+# A save follows a link, even to a file that's yet to be made.
+ln -s results latest
+expect_exit 2 "$PROGRAM" --meter meter.csv --reference reference.csv --zones zones.json \
+  -o latest --pairs results
+expect_text err 'results would overwrite latest'
+
 expect_exit 2 "$PROGRAM" --meter missing --reference reference.csv --zones zones.json
 expect_text err 'no such file or folder'
 
