@@ -1,5 +1,6 @@
 // The command line and the files. No other module uses a port.
 import cli
+import file_details
 import io
 import system
 import ./chart
@@ -73,10 +74,15 @@ fn read_study(options: Options) -> Study {
 }
 
 fn is_one_file(a: Path, b: Path) -> Bool {
-  if io.exists(a) or io.exists(b) { return io.is_same_file(a, b) }
-
-  // These may be two names for a file that's yet to be made. `is_within` fails on a pipe.
-  io.is_within(a, b) and io.is_within(b, a)
+  match (io.stat(a), io.stat(b)) {
+    (some(first), some(second)) => first.is_same_file(second)
+    (none, none) => {
+      // These may be two names for a file that's yet to be made, or links that a save would follow.
+      (first, second) = (file_details.resolve_link(a), file_details.resolve_link(b))
+      io.is_within(first, second) and io.is_within(second, first)
+    }
+    else => false
+  }
 }
 
 fn refuse_to_overwrite(options: Options) {
