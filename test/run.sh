@@ -40,6 +40,10 @@ expect_exit 2 "$PROGRAM" --meter meter.csv --reference reference.csv --zones zon
   -o latest --pairs results
 expect_text err 'results would overwrite latest'
 
+# A chart that's printed is an output too, and expect_exit sends it to the file out.
+expect_exit 2 "$PROGRAM" --meter meter.csv --reference reference.csv --zones zones.json --pairs out
+expect_text err 'out would overwrite standard output'
+
 expect_exit 2 "$PROGRAM" --meter missing --reference reference.csv --zones zones.json
 expect_text err 'no such file or folder'
 
