@@ -23,10 +23,13 @@ TARGETS = [
 ]
 WAYS = ["name", "full path", "linked folder", "link", "link to a link", "hard link"]
 
+# These redirect standard output to the file, as >> does. Only the chart is printed by default.
+PRINTED = ["/dev/stdout", "default"]
+
 
 def path_to(file, way, link):
     """Returns a path that leads to the file. `link` is a free name, for the ways that need one."""
-    if way == "name":
+    if way == "name" or way in PRINTED:
         return f"files/{file}"
     if way == "full path":
         return f"{os.getcwd()}/links/../files/{file}"
@@ -56,9 +59,15 @@ def run(targets, ways):
         for name, text in EXISTING.items():
             Path("files", name).write_text(text)
         paths = list(map(path_to, targets, ways, ["links/out", "links/pairs"]))
-        options = [f"--out={paths[0]}", f"--pairs={paths[1]}"]
-        before = contents()
-        code = subprocess.call(COMMAND + options, stderr=subprocess.DEVNULL, timeout=60)
+        command, redirect = list(COMMAND), "files/printed"
+        for option, path, way in zip(["--out", "--pairs"], paths, ways):
+            if way in PRINTED:
+                redirect = path
+            if way != "default":
+                command += [option, way if way in PRINTED else path]
+        with open(redirect, "a") as stdout:
+            before = contents()
+            code = subprocess.call(command, stdout=stdout, stderr=subprocess.DEVNULL, timeout=60)
         changed = {name for name, _ in before ^ contents()}
         outputs = [Path(path).read_text() for path in paths] if code == 0 else None
         os.chdir("..")
@@ -66,7 +75,9 @@ def run(targets, ways):
 
 
 _, _, plain = run(["chart", "list"], ["name", "name"])
-for (chart, listing), *ways in itertools.product(TARGETS, WAYS, WAYS):
+for (chart, listing), *ways in itertools.product(TARGETS, WAYS + PRINTED, WAYS + ["/dev/stdout"]):
+    if chart != listing and all(way in PRINTED for way in ways):
+        continue  # There's only one standard output.
     code, changed, outputs = run([chart, listing], ways)
     case = f"chart to {chart} ({ways[0]}), list to {listing} ({ways[1]}): exit code {code}"
     if chart == listing or chart in INPUTS or listing in INPUTS:
