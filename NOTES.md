@@ -32,4 +32,4 @@
 - A zone's name is left off a polygon that it doesn't fit in. The count table is the key to the colors.
 - Logs that make no pairs still give a chart, with a warning on standard error.
 - An input that's refused leaves any earlier outputs as they were.
-- An output may not be an input, or the other output.
+- An output may not be an input, or the other output. That includes standard output, if the chart is printed. A terminal or /dev/null may be shared.

@@ -73,9 +73,10 @@ fn read_study(options: Options) -> Study {
   Study.new(grid, meter, reference, options.window)
 }
 
-fn is_one_file(a: Path, b: Path) -> Bool {
+fn would_overwrite(a: Path, b: Path) -> Bool {
   match (io.stat(a), io.stat(b)) {
-    (some(first), some(second)) => first.is_same_file(second)
+    // A terminal or /dev/null keeps nothing, so it can be shared.
+    (some(first), some(second)) => first.is_same_file(second) and first.kind != :char_device
     (none, none) => {
       // These may be two names for a file that's yet to be made, or links that a save would follow.
       (first, second) = (file_details.resolve_link(a), file_details.resolve_link(b))
@@ -85,19 +86,25 @@ fn is_one_file(a: Path, b: Path) -> Bool {
   }
 }
 
+// A file, and what a message calls it.
+data NamedFile { path: Path, name: Text }
+
+fn named(file: cli.File) -> NamedFile { NamedFile { path: file.path(), name: file.text() } }
+
 fn refuse_to_overwrite(options: Options) {
-  var others: List<cli.File> = [options.meter, options.reference, options.zones]
-  for output in [options.out, options.pairs].filter_map(file => file) {
+  printed = NamedFile { path: "/dev/stdout", name: "standard output" }
+  var outputs: List<NamedFile> = [options.out.map(file => named(file)) else printed]
+  if options.pairs is some(file) { outputs.push(named(file)) }
+
+  var others = [options.meter, options.reference, options.zones].map(file => named(file))
+  for output in outputs {
     for other in others {
-      is_same = is_one_file(output.path(), other.path()) catch error {
+      is_unsafe = would_overwrite(output.path, other.path) catch error {
         fail Failure { trouble: :cannot_write, message: error.unquoted() }
       }
 
-      if is_same {
-        fail Failure {
-          trouble: :bad_usage,
-          message: "{output.text()} would overwrite {other.text()}",
-        }
+      if is_unsafe {
+        fail Failure { trouble: :bad_usage, message: "{output.name} would overwrite {other.name}" }
       }
     }
 

@@ -44,6 +44,10 @@ expect_text err 'results would overwrite latest'
 expect_exit 2 "$PROGRAM" --meter meter.csv --reference reference.csv --zones zones.json --pairs out
 expect_text err 'out would overwrite standard output'
 
+# Outputs can share a device, as they do a terminal.
+"$PROGRAM" --meter meter.csv --reference reference.csv --zones zones.json \
+  --pairs /dev/null > /dev/null
+
 expect_exit 2 "$PROGRAM" --meter missing --reference reference.csv --zones zones.json
 expect_text err 'no such file or folder'
 
