@@ -18,6 +18,11 @@ test "columns are found by name, and blank rows are skipped" {
     == [(4, "S1", "5.5")]
 }
 
+test "other columns may repeat a name" {
+  expect complaint("solution,time,value,unit,temp,unit\nS1,2027-01-07 09:00,90,mg/dL,21,C")
+    == "accepted"
+}
+
 test "a solution keeps its case and its inner spaces, and loses those around it" {
   expect log_of("\u{a0}Lot 7b\t,2027-01-07 09:00,1")[0].solution == "Lot 7b"
 }
