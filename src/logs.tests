@@ -23,6 +23,29 @@ test "other columns may repeat a name" {
     == "accepted"
 }
 
+table OtherColumn | heading: Str {
+  unit            | "unit"
+  capital_unit    | "Unit"
+  raw_value       | "raw value"
+  unnamed         | ""
+  space           | " "
+}
+
+test "other columns change nothing, wherever they are" (others: List<(u8, OtherColumn)>) {
+  var columns: List<(Str, Str)> = [
+    ("solution", "S1"),
+    ("time", "2027-01-07 09:00"),
+    ("value", "90"),
+  ]
+  for (position, other) in others {
+    columns.insert(Int(position) % (columns.size + 1), (other.heading, "7"))
+  }
+
+  header = columns.map(column => column.0).join(",")
+  row = columns.map(column => column.1).join(",")
+  expect parse("{header}\n{row}") == log_of("S1,2027-01-07 09:00,90")
+}
+
 test "a solution keeps its case and its inner spaces, and loses those around it" {
   expect log_of("\u{a0}Lot 7b\t,2027-01-07 09:00,1")[0].solution == "Lot 7b"
 }
