@@ -18,6 +18,7 @@ pub data LogError { line: Size, problem: Problem }
 pub type Problem =
   | not_csv(csv.ErrorKind)
   | missing_column(Text)
+  | repeated_column(Text)
   | no_solution
   | bad_time(Text)
   | bad_value(Text)
@@ -27,6 +28,7 @@ pub fn LogError.message(self) -> Text {
   reason = match @problem {
     :not_csv(kind) => "{kind.message()}"
     :missing_column(name) => "the header has no column named {name}"
+    :repeated_column(name) => "the header has more than one column named {name}"
     :no_solution => "the solution is blank"
     :bad_time(cell) => "\"{cell}\" isn't a date and time, such as 2027-01-07 09:30:00"
     :bad_value(cell) => "\"{cell}\" isn't a number, HI or LO"
@@ -68,17 +70,26 @@ fn parse_time(cell: Str) -> Time? {
   Time { moment: try parsed.moment(), has_offset }
 }
 
-data Columns { solution: Size, time: Size, value: Size }
+data Columns { count: Size, solution: Size, time: Size, value: Size }
 
-fn find_columns(names: [Text]) -> Columns {
+fn find_column(names: [Text], wanted: Str) -> Size {
+  if names.count(name => name == wanted) > 1 { fail Problem.repeated_column(wanted) }
+  names.find(wanted) else fail Problem.missing_column(wanted)
+}
+
+// Other columns may repeat a name, which `csv.named_reader` would refuse.
+fn parse_header(row: [Text]) -> Columns {
+  names = row.map(cell => cell.trim().lower_ascii())
   Columns {
-    solution: names.find("solution") else fail Problem.missing_column("solution"),
-    time: names.find("time") else fail Problem.missing_column("time"),
-    value: names.find("value") else fail Problem.missing_column("value"),
+    count: names.size,
+    solution: find_column(names, "solution"),
+    time: find_column(names, "time"),
+    value: find_column(names, "value"),
   }
 }
 
 fn parse_row(line: Size, row: [Text], columns: Columns) -> Reading {
+  if row.size != columns.count { fail Problem.not_csv(:wrong_cell_count) }
   solution = unicode.trim(row[columns.solution])
   if solution.is_empty() { fail Problem.no_solution }
   time_cell = unicode.trim(row[columns.time])
@@ -91,9 +102,9 @@ fn parse_row(line: Size, row: [Text], columns: Columns) -> Reading {
 pub fn parse(text: Str) -> List<Reading> {
   var readings = List<Reading>(), line: Size = 1
   {
-    var rows = csv.named_reader(text, ',')
-    rows.rename_columns(name => name.trim().lower_ascii())
-    columns = find_columns(rows.names)
+    var rows = csv.reader(text, ',')
+    if not rows.next() { fail Problem.missing_column("solution") }
+    columns = parse_header(rows.row)
     while rows.next() {
       line = rows.line
 

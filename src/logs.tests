@@ -46,6 +46,17 @@ test "other columns change nothing, wherever they are" (others: List<(u8, OtherC
   expect parse("{header}\n{row}") == log_of("S1,2027-01-07 09:00,90")
 }
 
+test "a column that's needed can't be given twice" {
+  name = each("solution", "time", "value")
+  expect complaint("solution,time,value,{name.upper_ascii()}")
+    == "line 1: the header has more than one column named {name}"
+}
+
+test "a row that's short is refused, even if it has the three cells" {
+  expect complaint("solution,time,value,lot\n{each("S1", "S1,2027-01-07 09:00,7")}")
+    == "line 2: a row has a different number of cells than the header"
+}
+
 test "a solution keeps its case and its inner spaces, and loses those around it" {
   expect log_of("\u{a0}Lot 7b\t,2027-01-07 09:00,1")[0].solution == "Lot 7b"
 }
