@@ -18,6 +18,16 @@ test "columns are found by name, and blank rows are skipped" {
     == [(4, "S1", "5.5")]
 }
 
+test "a line of spaces is skipped" { expect log_of("S1,2027-01-07 09:00,90\n \n").size == 1 }
+
+test "a blank row above the header is skipped" {
+  expect complaint(",,\nsolution,time,value") == "accepted"
+}
+
+test "a mistake in the header is reported with its own line" {
+  expect complaint("\n\nsolution,time") == "line 3: the header has no column named value"
+}
+
 test "other columns may repeat a name" {
   expect complaint("solution,time,value,unit,temp,unit\nS1,2027-01-07 09:00,90,mg/dL,21,C")
     == "accepted"
