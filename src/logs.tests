@@ -28,6 +28,30 @@ test "a mistake in the header is reported with its own line" {
   expect complaint("\n\nsolution,time") == "line 3: the header has no column named value"
 }
 
+table BlankCell  | text: Str {
+  empty          | ""
+  spaces         | " \t"
+  no_break_space | "\u{a0}"
+  quoted         | `""`
+}
+
+fn blank_lines(rows: [List<BlankCell>]) -> Text {
+  rows.map(row => row.map(cell => cell.text).join(",") + "\n").join("")
+}
+
+test "blank rows change nothing but the numbers of the lines" (
+  above: List<List<BlankCell>>,
+  between: List<List<BlankCell>>,
+  below: List<List<BlankCell>>,
+) {
+  row = "S1,2027-01-07 09:00,90\n"
+  text = "{blank_lines(above)}solution,time,value\n{blank_lines(between)}{row}{blank_lines(below)}"
+  line = above.size + between.size + 2
+  expect parse(text) == [Reading { ..log_of(row)[0], line }]
+  expect complaint(text.replace("90", "?")).starts_with("line {line}:")
+  expect complaint(text.replace("value", "?")).starts_with("line {above.size + 1}:")
+}
+
 test "other columns may repeat a name" {
   expect complaint("solution,time,value,unit,temp,unit\nS1,2027-01-07 09:00,90,mg/dL,21,C")
     == "accepted"
