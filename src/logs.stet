@@ -97,19 +97,26 @@ fn parse_row(line: Size, row: [Text], columns: Columns) -> Reading {
   Reading { line, solution, time, value: parse_value(unicode.trim(row[columns.value])) }
 }
 
+// Skips blank rows, which a spreadsheet exports as ",,". Returns false at the end of the log.
+fn next_filled_row(edit rows: csv.Reader) -> Bool {
+  while rows.next() {
+    if not rows.row.all(cell => cell.is_blank()) { return true }
+  }
+
+  false
+}
+
 // Returns the readings in the order of the file. One bad row fails the whole log, since leaving it
 // out would change the results.
 pub fn parse(text: Str) -> List<Reading> {
   var readings = List<Reading>(), line: Size = 1
   {
     var rows = csv.reader(text, ',')
-    if not rows.next() { fail Problem.missing_column("solution") }
+    if not next_filled_row(edit rows) { fail Problem.missing_column("solution") }
+    line = rows.line
     columns = parse_header(rows.row)
-    while rows.next() {
+    while next_filled_row(edit rows) {
       line = rows.line
-
-      // A spreadsheet exports its empty rows as ",,".
-      if rows.row.all(cell => cell.is_blank()) { continue }
       readings.push(parse_row(line, rows.row, columns))
     }
   } catch failure {
