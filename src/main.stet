@@ -61,6 +61,14 @@ fn read_grid(file: cli.File) -> Grid {
 }
 
 fn read_study(options: Options) -> Study {
+  // The study is of just what was read, with each log in its own role, and the window as given.
+  claim if succeeds {
+    result.window == options.window
+      and read_grid(options.zones) returned result.grid
+      and read_log(options.meter) returned result.meter
+      and read_log(options.reference) returned result.reference
+  }
+
   grid = read_grid(options.zones)
   meter = read_log(options.meter)
   reference = read_log(options.reference)
@@ -130,6 +138,7 @@ fn run(options: Options) {
 
   // An output that's lost is never passed off as a success.
   claim if succeeds { write never failed and write(file: options.out) returned _ }
+  claim if succeeds and options.pairs is not none { write(file: options.pairs) returned _ }
 
   study = read_study(options)
   refuse_to_overwrite(options)
