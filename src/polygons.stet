@@ -94,6 +94,10 @@ fn runs_counterclockwise(edges: [Edge]) -> Bool {
 pub fn Polygon.new(corners: [Point]) -> Polygon {
   claim if succeeds { has_shape(result, corners) }
 
+  // It's only refused if it has too few corners, or crosses or touches itself.
+  spec sides = outline(corners).filter(edge => edge.start != edge.end)
+  claim succeeds == (sides.size >= 3 and is_simple(sides))
+
   edges = without_stops(edges_around(corners))
   if find_flaw(edges) is some(flaw) { fail flaw }
   Polygon { edges: if runs_counterclockwise(edges) { edges } else { turned_around(edges) } }
