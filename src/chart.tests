@@ -49,6 +49,11 @@ test "the bias panel has a dot for each plotted pair, and figures for each band"
     .contains("Pairs|0|2|0|0|0|0|0|0|0|0|0|1|Mean bias|–|0.0|–|–|–|–|–|–|–|–|–|-10.0|")
 }
 
+test "the bias axis doesn't magnify a tiny error" {
+  shown = texts_in(draw(study_of("100,100.001"), ""))
+  expect shown.contains("|-2|-1.5|-1|-0.5|0|0.5|1|1.5|2|Meter − reference")
+}
+
 test "text from the user can't become markup" {
   picture =
     draw(study_of("1,1", three_zones.replace("mg/dL", "<b>").replace("Low", "<b>")), "<b>\u{1}")

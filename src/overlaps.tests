@@ -40,6 +40,35 @@ test "the thinnest sliver is an overlap" {
   expect overlap(below, "0,0 3,0.999999999 900,300 0,300")
 }
 
+// Counterclockwise from the east.
+const compass = [(1, 0), (1, 1), (0, 1), (-1, 1), (-1, 0), (-1, -1), (0, -1), (1, -1)]
+
+fn wedge_of(first: Int, eighths: Int, reach: Int) -> Wedge {
+  ends = [compass[first], compass[(first + eighths) % 8]].map(
+    ((x, y)) => point("{x * reach},{y * reach}")
+  )
+  Wedge { tip: point("0,0"), first: ends[0], last: ends[1] }
+}
+
+// An overlap has several corners, so whole polygons can hide a mistake at one of them.
+test "two wedges overlap just when they share an eighth of the compass" {
+  (first, eighths) = (each(0..8), each(1..8))
+  for other_first in 0..8 {
+    for other_eighths in 1..8 {
+      is_shared = List
+        .filled_by(8, at => at)
+        .any(
+          at => (at - first).floor_mod(8) < eighths
+            and (at - other_first).floor_mod(8) < other_eighths
+        )
+      for reach in 1..=3 {
+        other = wedge_of(other_first, other_eighths, reach)
+        expect wedge_of(first, eighths, 2).overlaps(other) == is_shared
+      }
+    }
+  }
+}
+
 // The plain model uses floats, which are accurate enough on a grid this small. It cuts the plane at
 // every x where something happens, and then tries a point in each cell of each strip.
 data Line { x0: F64, y0: F64, x1: F64, y1: F64 }
