@@ -2,10 +2,12 @@
 
 ## Open questions about the spec
 - **How close in time is a pair?** The spec gives no limit. The default is 5 minutes, and `--window` changes it.
-- **Which readings pair when several could?** The closest in time go first. That can make fewer pairs than the most possible, but it never splits two readings that were taken together in order to gain one.
+- **Which readings pair when several could?** The closest in time go first. That can make fewer pairs than the most possible, and it can shift them. If the reference is read at 9:00, 9:05 and 9:10, and the meter 3 minutes after each, then 9:03 pairs with 9:05, 9:08 with 9:10, and two readings are left over. The alternative is to pair in order.
 - **Does a high or low reading use up a reference reading?** Here it does. Otherwise its reference value could go to a meter reading that it wasn't taken for.
 - **Is an overlap an error or a warning?** An error, even between two polygons of one zone, since it's nearly always a mistyped corner.
 - **Must the zones cover the whole chart?** No. A pair that's in none is counted in a row of its own, and is part of the total that the shares are taken from.
+- **What is the bias panel's "measuring range"?** Here it's the scatter's range. So one meter reading of 9999, or a zone that's drawn that far, puts every pair below 1,000 in one band. The alternative is the range of the reference values alone.
+- **May one file be both logs?** Here it may, though every reading then pairs with itself, and the meter looks perfect. The alternative is to refuse it.
 
 ## Rules that must always hold
 1. No reading is used in more than one pair.
@@ -18,8 +20,10 @@
 
 ## Other rules that a user would notice
 - Solutions' names have to match exactly, including their case, once spaces around them are dropped. Column names, HI and LO may be in any case.
-- One bad row, such as an error code or a blank in place of a value, stops the command. A row that's all blank is skipped.
-- A date with no time of day is refused.
+- One bad row, such as an error code or a blank in place of a value, stops the command. A row that's all blank is skipped, even above the header. Any other needs as many cells as the header.
+- The columns solution, time and value may each be given only once. Other columns may repeat a name.
+- A date with no time of day is refused. Times are read to the microsecond, and finer digits are dropped.
+- Two zones can't have exactly the same name.
 - Times without offsets are compared as written, with no allowance for a change of the clocks.
 - Rows that repeat are replicates, and each needs its own partner.
 - Negative values are accepted, since an instrument can report one for a blank solution.
@@ -32,4 +36,6 @@
 - A zone's name is left off a polygon that it doesn't fit in. The count table is the key to the colors.
 - Logs that make no pairs still give a chart, with a warning on standard error.
 - An input that's refused leaves any earlier outputs as they were.
+- The list of pairs is saved before the chart, and stays if the chart then can't be written.
+- In that list, a name that a spreadsheet would run as a formula has a ' put before it.
 - An output may not be an input, or the other output. That includes standard output, if the chart is printed. A terminal or /dev/null may be shared.

@@ -45,12 +45,15 @@ Numbers in all three files can have up to 9 decimal places, and go up to a billi
 ## What's proved, and what's tested
 The proofs start once the logs' rows and the zones' JSON have been read, and stop before anything becomes SVG or CSV. They hold for every input, in any run that finishes.
 
+**Inputs**
+- The results come from just the readings and zones that were read, with each log in its own role, and the window that was given.
+
 **Pairing**
 - No reading is in more than one pair, and a pair's readings are of one solution and within the window.
 - Two readings that could pair are never both left unpaired. They're only kept apart by a closer pair, or by one that wins the tie.
 
 **Zones**
-- The zones are those of the file, in its order. Each polygon has the border and the inside of the corners written there, and doesn't cross or touch itself.
+- The zones are those of the file, in its order. Each polygon has the border and the inside of the corners written there, and doesn't cross or touch itself. An outline by itself is only refused for that, or for having fewer than three corners.
 - A pair of numbers gets the most serious zone that its exact values are inside or on the border of, and gets no zone only if there's none. That arithmetic can't overflow. "Inside" means that a ray from the point crosses the outline an odd number of times.
 - Every two polygons have passed the overlap check, which runs each time that zones are read. Two that pass have no edges that cross, and neither has a corner inside the other. That the check also finds the overlaps where outlines only touch, as two equal squares do, and that it lets mere neighbors pass, is only tested.
 
@@ -62,14 +65,16 @@ The proofs start once the logs' rows and the zones' JSON have been read, and sto
 
 **Outputs**
 - No chart or list is written until all three inputs have been accepted, and the check that no output is an input has passed.
+- The command only succeeds if writing the chart did, and writing the list too if it was asked for.
 
 These are only tested:
-- Reading the files, the options, and telling whether two names are one file.
+- Reading the files and the options.
+- The check that no output is an input or the other output. test/outputs.py tries it with links and redirections.
 - The rest of the overlap check, including which way an outline runs. It's compared with a model that works another way, on shapes from the smallest scale to the largest.
-- The drawing, the shares, and the printed figures for bias. test/chart.py reads random charts by their own axes and key, and compares the marks, colors and figures with exact fractions.
+- The drawing, the wording of the table's rows, the shares, and the printed figures for bias. test/chart.py reads random charts by their own axes and key, and compares the marks, colors and figures with exact fractions.
 - Writing the rows of `--pairs` as CSV, which is read back for generated logs.
 - Large inputs. test/large.py checks the built program's zones and counts for 100,000 pairs against exact fractions.
 
 The longer lemmas are in src/proofs/, and `stet prove --list-claims` lists what's claimed.
 
-A million pairs take a few seconds and about 500 MB. The time to check the zones grows with the square of their corners, and is about 2 seconds for 20,000.
+A million pairs take a few seconds and about 500 MB, over zones like the example's. Each pair takes longer as the zones get more corners. The time to check the zones grows with the square of their corners, and is about 2 seconds for 20,000.
