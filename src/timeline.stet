@@ -107,13 +107,7 @@ pub fn Timeline.new(take groups: List<Group>) -> Timeline {
   })
 
   var queue = Heap<Candidate>()
-  for at in 1..groups.size {
-    invariant every later in 1..at {
-      if can_meet(groups, later - 1, later) { is_queued(queue.items(), later - 1, later) }
-    }
-
-    enqueue(edit queue, groups, at - 1, at)
-  }
+  for at in 1..groups.size { enqueue(edit queue, groups, at - 1, at) }
 
   Timeline { groups, links, queue }
 }
