@@ -1,11 +1,6 @@
 # Notes
 
 ## Open questions about the spec
-- **How close in time is a pair?** The spec gives no limit. The default is 5 minutes, and `--window` changes it.
-- **Which readings pair when several could?** The closest in time go first. That can make fewer pairs than the most possible, and it can shift them. If the reference is read at 9:00, 9:05 and 9:10, and the meter 3 minutes after each, then 9:03 pairs with 9:05, 9:08 with 9:10, and two readings are left over. The alternative is to pair in order.
-- **Does a high or low reading use up a reference reading?** Here it does. Otherwise its reference value could go to a meter reading that it wasn't taken for.
-- **Is an overlap an error or a warning?** An error, even between two polygons of one zone, since it's nearly always a mistyped corner.
-- **Must the zones cover the whole chart?** No. A pair that's in none is counted in a row of its own, and is part of the total that the shares are taken from.
 - **What is the bias panel's "measuring range"?** Here it's the scatter's range. So one meter reading of 9999, or a zone that's drawn that far, puts every pair below 1,000 in one band. The alternative is the range of the reference values alone.
 - **May one file be both logs?** Here it may, though every reading then pairs with itself, and the meter looks perfect. The alternative is to refuse it.
 
@@ -19,6 +14,11 @@
 7. Two readings that could pair are never both left unpaired.
 
 ## Other rules that a user would notice
+- The window is 5 minutes, unless `--window` changes it.
+- The readings that are closest in time pair first, even if that makes fewer pairs than the most possible, or shifts them.
+- A high or low reading uses up its partner, which can't then pair with another reading.
+- An overlap is an error, even between two polygons of one zone.
+- Zones may leave gaps. A pair that's in none is counted in a row of its own, and is part of the total that the shares are taken from.
 - Solutions' names have to match exactly, including their case, once spaces around them are dropped. Column names, HI and LO may be in any case.
 - One bad row, such as an error code or a blank in place of a value, stops the command. A row that's all blank is skipped, even above the header. Any other needs as many cells as the header.
 - The columns solution, time and value may each be given only once. Other columns may repeat a name.

@@ -28,6 +28,7 @@ Each is CSV in UTF-8, with these three columns in any order. Other columns are i
 - A time is an ISO 8601 date and time. Either every time in both logs has an offset, such as `Z` or `+01:00`, or none has.
 - A value is a number in the zones' unit, or `HI`, `HIGH`, `LO`, `LOW`, `>600` or `<20`.
 - Of one solution's readings, the two that are closest in time pair first, then the closest two that are left, and so on. A tie goes to the earlier time, and then to the earlier line.
+- The logs can't show which readings were meant to pair. So a meter reading that's nearer in time to the next reference reading than to its own can pair with the wrong one. If the reference is read at 9:00, 9:05 and 9:10, and the meter 3 minutes after each, then 9:03 pairs with 9:05, 9:08 with 9:10, and two readings are left over.
 - A pair with a high or low reading gets no zone and no bias. If its other reading is a number, that's marked in a strip outside the axes.
 
 ## The zones

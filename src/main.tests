@@ -31,6 +31,34 @@ fn refusal(exit_code: u8, message: Str) -> CommandResult {
   CommandResult { exit_code, stderr: "zonechart: {message}\n" }
 }
 
+// A is within 20% of the reference, up to 600, and B is to each side of it.
+const two_zones = `
+  {"unit": "mg/dL", "zones": [
+    {"name": "A", "polygons": [[[0, 0], [600, 480], [600, 720]]]},
+    {"name": "B", "polygons": [[[0, 0], [600, 0], [600, 480]], [[0, 0], [600, 720], [0, 720]]]}
+  ]}
+  `
+
+// Each word is a reading, such as "G100,09:00,104".
+fn log_of(words: Str) -> Text {
+  rows = words.words().map(word => {
+    (solution, some(rest)) = word.cut(',') else panic("{word} isn't a reading")
+    "{solution},2027-01-05 {rest}\n"
+  })
+
+  "solution,time,value\n{rows.join("")}"
+}
+
+// Runs the command on these inputs, and returns the rows of its list. The chart is left in c.svg.
+fn rows_listed(meter: Str, reference: Str, grid: Str = two_zones) -> List<Text> {
+  write_file("m.csv", log_of(meter))
+  write_file("r.csv", log_of(reference))
+  write_file("z.json", grid)
+  expect run_command("{inputs} -o c.svg --pairs p.csv") == CommandResult {}
+  list = read_file("p.csv") else panic("there's no list")
+  list.lines()[1..].map(line => "{line}")
+}
+
 fn dots_with(options: Str) -> Int {
   picture = run_command("{inputs} {options}").stdout
   rest = picture.cut_text("<g id='pairs'").1 else panic("there's no chart")
@@ -48,6 +76,19 @@ test "the default window is exactly 5 minutes" with scenarios {
   with_tool(() => {
     write_file("r.csv", reference_log.replace("09:15", "09:15:00.000001"))
     expect dots_with("") == 2
+  })
+}
+
+test "a meter reading that's nearer to the next reference reading pairs with it" with scenarios {
+  with_tool(() => {
+    meter = "G100,09:03,101 G100,09:08,120 G100,09:13,97"
+    reference = "G100,09:00,102 G100,09:05,101 G100,09:10,100"
+    expect rows_listed(meter, reference) == [
+      "G100,2,101,3,101,in zone,A",
+      "G100,3,120,4,100,in zone,B",
+      "G100,4,97,,,unpaired,",
+      "G100,,,2,102,unpaired,",
+    ]
   })
 }
 
