@@ -1,5 +1,6 @@
 // These tests run the real main on a simulated machine.
 import server/scenarios { CommandResult, read_file, run_command, write_file }
+import ./samples { texts_in }
 import ./shapes { three_zones }
 
 const meter_log = """
@@ -202,6 +203,53 @@ test "logs that make no pairs give a chart and a warning" with scenarios {
   })
 }
 
+// Returns the cells of a row of figures under the bias panel of c.svg, given its label and the
+// next.
+fn figures_between(label: Str, next: Str) -> Text {
+  shown = texts_in(read_file("c.svg") else panic("there's no chart"))
+  figures = shown.cut_text("|Meter − reference").1 else panic("there's no bias panel")
+  rest = figures.cut_text("|{label}|").1 else panic("there's no row named {label}")
+  rest.cut_text("|{next}|").0
+}
+
+fn band_sizes() -> Text { figures_between("Pairs", "Mean bias") }
+fn band_means() -> Text { figures_between("Mean bias", "% of reference") }
+
+fn band_edges() -> Text {
+  shown = texts_in(read_file("c.svg") else panic("there's no chart"))
+  rest = shown.cut_text("|Mean bias of a band|").1 else panic("there's no bias panel")
+  rest.cut_text("|Reference").0
+}
+
+test "a wild meter reading, or a pair with a HI, doesn't stretch the bias bands" with scenarios {
+  with_tool(() => {
+    meter = "G040,09:01,44 G120,09:11,9999 G260,09:21,250 G580,09:31,590 G900,09:41,HI"
+    reference = "G040,09:00,40 G120,09:10,120 G260,09:20,260 G580,09:30,580 G900,09:40,900"
+    expect rows_listed(meter, reference) == [
+      "G040,2,44,2,40,in zone,A",
+      "G120,3,9999,3,120,outside every zone,",
+      "G260,4,250,4,260,in zone,A",
+      "G580,5,590,5,580,in zone,A",
+      "G900,6,HI,6,900,high or low,",
+    ]
+    expect band_edges() == "0|50|100|150|200|250|300|350|400|450|500|550|600"
+    expect band_sizes() == "1|0|1|0|0|1|0|0|0|0|0|1"
+    expect band_means() == "+4.0|–|+9879.0|–|–|-10.0|–|–|–|–|–|+10.0"
+  })
+}
+
+test "wide zones, or an unpaired reading, don't stretch the bias bands" with scenarios {
+  with_tool(() => {
+    wide_zones = two_zones.replace("600", "12000").replace("480", "9600").replace("720", "14400")
+    reference = "G100,09:00,100 G100,09:10,100 G700,10:00,700"
+    expect rows_listed("G100,09:00,104 G100,09:10,98", reference, wide_zones)
+      == ["G100,2,104,2,100,in zone,A", "G100,3,98,3,100,in zone,A", "G700,,,4,700,unpaired,"]
+    expect band_edges() == "0|10|20|30|40|50|60|70|80|90|100"
+    expect band_sizes() == "0|0|0|0|0|0|0|0|0|2"
+    expect band_means() == "–|–|–|–|–|–|–|–|–|+1.0"
+  })
+}
+
 const example_meter: [u8] = embed "../example/meter.csv"
 const example_reference: [u8] = embed "../example/reference.csv"
 const example_zones: [u8] = embed "../example/zones.json"
@@ -212,5 +260,22 @@ test "the example in the README draws a chart" with scenarios {
     write_file("r.csv", example_reference)
     write_file("z.json", example_zones)
     expect dots_with("") == 122
+  })
+}
+
+test "a wild meter reading in the example changes only its own band" with scenarios {
+  with_tool(() => {
+    write_file("r.csv", example_reference)
+    write_file("z.json", example_zones)
+    charts = ["36", "9999"].map(value => {
+      write_file("m.csv", example_meter.replace("08:33:37,36", "08:33:37,{value}"))
+      expect run_command("{inputs} -o c.svg") == CommandResult {}
+      expect band_edges() == "0|50|100|150|200|250|300|350|400|450|500|550|600"
+      (band_sizes(), band_means())
+    })
+
+    [(sizes, means), (wild_sizes, wild_means)] = charts else panic("there are two charts")
+    expect wild_sizes == sizes
+    expect wild_means != means and wild_means.cut('|').1 == means.cut('|').1
   })
 }
