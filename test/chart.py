@@ -4,7 +4,7 @@
 It assumes no coordinates. A position is measured by the labels of the axes, a zone is known by
 the swatch beside its name, and a figure belongs to the label on its line and the band above it.
 """
-import json, math, os, random, re, statistics, subprocess, sys
+import itertools, json, math, os, random, re, statistics, subprocess, sys
 from decimal import Decimal
 from fractions import Fraction
 from types import SimpleNamespace
@@ -66,6 +66,8 @@ def random_study(rng):
     for _ in range(rng.choice([0, 3, 80, 80])):
         x = rng.choice([rng.randint(0, 100), 10 * rng.randint(0, 10)])
         rows.append((reading(x, reach), reading(x + lean + rng.randint(-9, 9), reach)))
+    if rng.random() < 0.1:  # Only blank solutions were tested.
+        rows = [(Decimal(0) if is_number(x) else x, y) for x, y in rows]
     points = [row for row in rows if all(map(is_number, row))]
     meaning = "some words " * rng.choice([0, 1, 12])
     return SimpleNamespace(zones=zones, meaning=meaning, rows=rows, points=points)
@@ -246,6 +248,16 @@ def check_readings(page, study):
             assert shown[log] == (len(found) if label == "All readings" else found.count(label))
 
 
+def ticks_reaching(values):
+    """The finest ticks at 1, 2 or 5 times a power of ten that span the values in up to 15 steps."""
+    low, high = Fraction(min(values)), Fraction(max(values))
+    for power, digit in itertools.product(range(-9, 10), [1, 2, 5]):
+        step = digit * Fraction(10) ** power
+        first, last = math.floor(low / step), math.ceil(high / step)
+        if last - first <= 15:
+            return [step * count for count in range(first, last + 1)]
+
+
 def check_bias(page, study, plot):
     key = page.text("Mean bias of a band")
     key_line = only(line for line in page.lines if 0 < key.y - line.y1 < 9 and line.x2 < key.x)
@@ -310,7 +322,9 @@ def check(seed):
     upper, lower = [rect for rect in page.all("rect") if rect.fill == "none"]
     scatter = read_plot(page, upper, "Meter (mM)")
     bias = read_plot(page, lower, "Meter − reference (mM)")
-    assert scatter.ticks == scatter.ticks_up == bias.ticks
+    assert scatter.ticks == scatter.ticks_up
+    references = [x for x, _ in study.points]
+    assert bias.ticks == (ticks_reaching([0, *references]) if any(references) else scatter.ticks)
     assert page.has_line(upper.x, upper.bottom, upper.right, upper.y)
     assert len(page.all("circle")) == 2 * len(study.points)
     expect_places(scatter.dots, [(scatter.x(x), scatter.y(y)) for x, y in study.points])
