@@ -1,7 +1,6 @@
 # Notes
 
 ## Open questions about the spec
-- **What is the bias panel's "measuring range"?** Here it's the scatter's range. So one meter reading of 9999, or a zone that's drawn that far, puts every pair below 1,000 in one band. The alternative is the range of the reference values alone.
 - **May one file be both logs?** Here it may, though every reading then pairs with itself, and the meter looks perfect. The alternative is to refuse it.
 
 ## Rules that must always hold
@@ -12,6 +11,7 @@
 5. No chart is drawn over zones that overlap.
 6. No reading goes missing: each is counted once, whether it's in a zone, in none, high or low, or unpaired.
 7. Two readings that could pair are never both left unpaired.
+8. Every plotted pair is in just one bias band. Unless the bias panel keeps the scatter's range, the bands depend only on the plotted pairs' reference values.
 
 ## Other rules that a user would notice
 - The window is 5 minutes, unless `--window` changes it.
@@ -31,7 +31,9 @@
 - A high or low reading is counted as that, whether or not it has a partner.
 - Shares are of the plotted pairs. One that would round to 0% or 100% without being so shows as <0.1% or >99.9%.
 - Both axes of the scatter have the same range, which reaches every zone and every mark.
-- Bias is the meter's value minus the reference. Its bands lie between the ticks of the reference axis, and a pair on a tick is in the band above, except at the top.
+- The bias panel's reference axis reaches just zero and the plotted pairs' reference values, rounded outward to ticks. If no pair is plotted, or all of those values are zero, it keeps the scatter's range.
+- The panel's bias axis reaches every pair's bias, and at least a tenth of a band's width to each side of zero.
+- Bias is the meter's value minus the reference. Its bands lie between the ticks of that panel's reference axis, and a pair on a tick is in the band above, except at the top.
 - A band's percentage is its mean bias over its mean reference value, and its SD is the sample standard deviation.
 - A zone's name is left off a polygon that it doesn't fit in. The count table is the key to the colors.
 - Logs that make no pairs still give a chart, with a warning on standard error.

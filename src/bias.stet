@@ -5,6 +5,18 @@ import ./geometry { Point }
 
 pub fn bias_of(point: Point) -> Units { point.y.units - point.x.units }
 
+// The axis that the bands lie on reaches just zero and the reference values. If those are all
+// zero, or there are none, they give no range, and it's the scatter's.
+pub fn reference_axis(points: [Point], scatter_range: Axis) -> Axis {
+  var low = 0, high = 0
+  for point in points {
+    low = min(low, point.x.units)
+    high = max(high, point.x.units)
+  }
+
+  if low == high { scatter_range } else { Axis.covering(low, high) }
+}
+
 // The pairs whose reference value is from `low` up to, but not including, `high`.
 pub data Band { low: Int, high: Int, points: List<Point> = [] }
 

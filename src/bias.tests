@@ -12,6 +12,23 @@ fn figures(band: Band) -> List<Text> {
   [band.mean_text(), band.percent_text(), band.deviation_text()].map(figure => figure else "none")
 }
 
+// The scatter runs from -200 to 2000.
+fn reach_of(words: Str) -> Text {
+  scatter_range = Axis.covering(amount("-200").units, amount("2000").units)
+  axis = reference_axis(words.words().map(word => point(word)), scatter_range)
+  "{axes.label(axis.low)} to {axes.label(axis.tick(axis.intervals))} by {axes.label(axis.step)}"
+}
+
+test reach_of {
+  "580,9999 40,-9999"     => "0 to 600 by 50"
+  "600,1 600.000000001,1" => "0 to 650 by 50"
+  "0,5 -1,5 100,5"        => "-10 to 100 by 10"
+  "-7,5 -3,5"             => "-7 to 0 by 0.5"
+  "0.000000001,1e9"       => "0 to 0.000000001 by 0.000000001"
+  "0,5 0,1900"            => "-200 to 2000 by 200"
+  ""                      => "-200 to 2000 by 200"
+}
+
 test "a pair on a tick is in the band above, except at the top" {
   sizes = bands_of("-10,0 0,0 9.999999999,0 10,0 100,0").map(band => band.points.size)
   expect sizes == [1, 2, 1, 0, 0, 0, 0, 0, 0, 0, 1]

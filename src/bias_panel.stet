@@ -73,8 +73,9 @@ fn draw_figures(plot: Plot, bands: [Band], top: F64) -> Html {
   Html.join(parts)
 }
 
-pub fn draw(study: Study, range: Axis, area: Rect) -> Html {
+pub fn draw(study: Study, scatter_range: Axis, area: Rect) -> Html {
   points = study.points()
+  range = bias.reference_axis(points, scatter_range)
   bands = bias.bands(points, range)
   plot = Plot { area, across: range, up: bias_axis(points, range) }
   dots = points.map(point => svg.dot(plot.pixel(point.x.units, bias_of(point))))

@@ -50,8 +50,11 @@ test "the bias panel has a dot for each plotted pair, and figures for each band"
 }
 
 test "the bias axis doesn't magnify a tiny error" {
-  shown = texts_in(draw(study_of("100,100.001"), ""))
-  expect shown.contains("|-2|-1.5|-1|-0.5|0|0.5|1|1.5|2|Meter − reference")
+  (pair, ticks) = each(
+    ("100,100.001", "-1|-0.8|-0.6|-0.4|-0.2|0|0.2|0.4|0.6|0.8|1"),  // The bands are 10 wide.
+    ("240,240.001", "-2|-1.5|-1|-0.5|0|0.5|1|1.5|2"),               // They're 20 wide.
+  )
+  expect texts_in(draw(study_of(pair), "")).contains("|{ticks}|Meter − reference")
 }
 
 test "text from the user can't become markup" {
