@@ -62,6 +62,7 @@ The proofs start once the logs' rows and the zones' JSON have been read, and sto
 - A pair has a point only if both of its readings are numbers, and the point is those two numbers.
 - Each reading is counted once, as plotted, high, low, paired with a high or low, or unpaired. Each plotted pair is counted once, in its zone or outside them all. The rows of the count table hold those counts, and they add up to its totals.
 - The rows chosen for `--pairs` have each reading exactly once, and the same pairs and zones as the chart.
+- The axis chosen for the bias bands reaches zero and every plotted pair's reference value, and depends on those values alone. If they're all zero, or there are none, it's the scatter's. That it stops at the next tick, and that the panel is drawn on it, is only tested.
 - Each plotted pair is in just one bias band, the one for its reference value. The mean that a band's line is drawn from is that of meter minus reference, to 9 decimal places.
 
 **Outputs**

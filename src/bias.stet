@@ -5,16 +5,29 @@ import ./geometry { Point }
 
 pub fn bias_of(point: Point) -> Units { point.y.units - point.x.units }
 
+spec fn is_on_axis(axis: Axis, x: Int) -> Bool {
+  axis.low <= x <= axis.low + axis.intervals * axis.step
+}
+
 // The axis that the bands lie on reaches just zero and the reference values. If those are all
 // zero, or there are none, they give no range, and it's the scatter's.
 pub fn reference_axis(points: [Point], scatter_range: Axis) -> Axis {
-  var low = 0, high = 0
-  for point in points {
-    low = min(low, point.x.units)
-    high = max(high, point.x.units)
+  claim if points.all(point => point.x.units == 0) {
+    result == scatter_range
+  } else {
+    is_on_axis(result, 0) and every point in points { is_on_axis(result, point.x.units) }
   }
 
+  values = points.map(point => point.x.units) + [0]
+  (some(low), some(high)) = (values.min(), values.max()) else panic("zero is among them")
   if low == high { scatter_range } else { Axis.covering(low, high) }
+}
+
+// Nothing else can stretch the bands: not a meter value, nor whatever widened the scatter.
+pub proof fn only_references_decide(a: [Point], a_range: Axis, b: [Point], b_range: Axis) {
+  require a.size == b.size and every at, point in a { point.x == b[at].x }
+  require a.any(point => point.x.units != 0)
+  claim reference_axis(a, a_range) == reference_axis(b, b_range)
 }
 
 // The pairs whose reference value is from `low` up to, but not including, `high`.
