@@ -141,6 +141,36 @@ test "an input is never overwritten" with scenarios {
   })
 }
 
+const one_log = "G100,09:00,104 G100,09:10,98"
+
+test "one file can't be both logs" with scenarios {
+  with_tool(() => {
+    write_file("m.csv", log_of(one_log))
+    write_file("c.svg", "old chart")
+    outputs = each("", "-o c.svg --pairs p.csv")
+    expect run_command("--meter m.csv --reference m.csv --zones z.json {outputs}")
+      == refusal(2, "the two logs are the same file: m.csv and m.csv")
+    expect read_file("c.svg") == "old chart" and read_file("p.csv") is none
+  })
+}
+
+test "one file as both logs is reported before any mistake in the inputs" with scenarios {
+  with_tool(() => {
+    write_file("logs/m.csv", log_of(one_log))
+    (name, text) = each(("logs/m.csv", log_of("{one_log} G100,09:20,oops")), ("z.json", "oops"))
+    write_file(name, text)
+    expect run_command("--meter logs/m.csv --reference ./logs/../logs/m.csv --zones z.json")
+      == refusal(2, "the two logs are the same file: logs/m.csv and ./logs/../logs/m.csv")
+  })
+}
+
+test "two files with the same contents may be the logs" with scenarios {
+  with_tool(() => {
+    expect rows_listed(one_log, one_log, two_zones.replace("B", "a"))
+      == ["G100,2,104,2,104,in zone,A", "G100,3,98,3,98,in zone,A"]
+  })
+}
+
 test "a mistake in a log names its file and line" with scenarios {
   with_tool(() => {
     write_file("r.csv", reference_log.replace("190", "E-3"))
@@ -151,6 +181,8 @@ test "a mistake in a log names its file and line" with scenarios {
 test "a file that's missing is reported" with scenarios {
   with_tool(() => {
     expect run_command(inputs.replace("m.csv", "x")) == refusal(2, "x: no such file or folder")
+    expect run_command("--meter x --reference x --zones z.json")
+      == refusal(2, "x: no such file or folder")
   })
 }
 
