@@ -133,6 +133,11 @@ fn run(options: Options) {
     read_study(options) returned _ and refuse_to_overwrite(options) returned _
   }
 
+  // No chart or list is made from one file that's given as both logs.
+  claim before write(_, _) {
+    io.is_same_file(options.meter.path(), options.reference.path()) returned false
+  }
+
   claim never uses files except [files.read, write]
   claim never uses Stdout except [write]
 

@@ -3,8 +3,10 @@
 
 If each has a file to itself, both have to arrive whole. If not, the command has to refuse. No other
 file may change in either case.
+
+The two logs are tried in the same ways, since each needs a file to itself too.
 """
-import itertools, os, subprocess, tempfile
+import contextlib, itertools, os, subprocess, tempfile
 from pathlib import Path
 
 INPUTS = {
@@ -50,14 +52,21 @@ def contents():
     return {(path.name, path.read_text()) for path in Path("files").iterdir()}
 
 
-def run(targets, ways):
-    """Returns the exit code, the files that changed, and both outputs if it succeeded."""
+@contextlib.contextmanager
+def new_folder(files):
     with tempfile.TemporaryDirectory(dir=".") as folder:
         os.chdir(folder)
         os.mkdir("files")
         os.mkdir("links")
-        for name, text in EXISTING.items():
+        for name, text in files.items():
             Path("files", name).write_text(text)
+        yield
+        os.chdir("..")
+
+
+def run(targets, ways):
+    """Returns the exit code, the files that changed, and both outputs if it succeeded."""
+    with new_folder(EXISTING):
         paths = list(map(path_to, targets, ways, ["links/out", "links/pairs"]))
         command, redirect = list(COMMAND), "files/printed"
         for option, path, way in zip(["--out", "--pairs"], paths, ways):
@@ -70,8 +79,23 @@ def run(targets, ways):
             code = subprocess.call(command, stdout=stdout, stderr=subprocess.DEVNULL, timeout=60)
         changed = {name for name, _ in before ^ contents()}
         outputs = [Path(path).read_text() for path in paths] if code == 0 else None
-        os.chdir("..")
     return code, changed, outputs
+
+
+def run_with_logs(logs, ways):
+    """Returns the finished process, and the files that changed. A log may be redirected, as by <."""
+    with new_folder({**INPUTS, "copy": INPUTS["meter"]}):
+        command, redirect = [os.environ["PROGRAM"], "--zones=files/zones"], os.devnull
+        for role, log, way in zip(["meter", "reference"], logs, ways):
+            if way == "/dev/stdin":
+                redirect = f"files/{log}"
+            path = way if way == "/dev/stdin" else path_to(log, way, f"links/{role}")
+            command += [f"--{role}", path]
+        with open(redirect) as stdin:
+            before = contents()
+            command += ["--pairs", "files/list"]
+            done = subprocess.run(command, stdin=stdin, capture_output=True, text=True, timeout=60)
+        return done, {name for name, _ in before ^ contents()}
 
 
 _, _, plain = run(["chart", "list"], ["name", "name"])
@@ -84,3 +108,12 @@ for (chart, listing), *ways in itertools.product(TARGETS, WAYS + PRINTED, WAYS +
         assert code == 2 and not changed, case
     else:
         assert code == 0 and outputs == plain and changed <= {chart, listing}, case
+
+for reference, *ways in itertools.product(["meter", "copy"], *[WAYS + ["/dev/stdin"]] * 2):
+    done, changed = run_with_logs(["meter", reference], ways)
+    case = f"the logs are meter ({ways[0]}) and {reference} ({ways[1]}): exit code {done.returncode}"
+    if reference == "meter" or ways == ["/dev/stdin"] * 2:
+        assert done.returncode == 2 and "the two logs are the same file" in done.stderr, case
+        assert not done.stdout and not changed, case
+    else:
+        assert done.returncode == 0 and "</svg>" in done.stdout and changed == {"list"}, case

@@ -30,6 +30,13 @@ cat meter.csv | "$PROGRAM" --meter /dev/stdin --reference reference.csv --zones 
 expect_text piped 'S1,2,110,2,100,in zone,A'
 expect_text chart.svg '</svg>'
 
+# The logs may be two pipes, but not one.
+cat meter.csv | {
+  cat reference.csv | expect_exit 0 "$PROGRAM" --meter /dev/fd/3 --reference /dev/stdin --zones zones.json
+} 3<&0
+cat meter.csv | expect_exit 2 "$PROGRAM" --meter /dev/stdin --reference /dev/fd/0 --zones zones.json
+expect_text err 'the two logs are the same file'
+
 ln -s meter.csv link.csv
 expect_exit 2 "$PROGRAM" --meter meter.csv --reference reference.csv --zones zones.json -o link.csv
 expect_text err 'would overwrite meter.csv'
