@@ -1,7 +1,7 @@
 # Notes
 
 ## Open questions about the spec
-- **May one file be both logs?** Here it may, though every reading then pairs with itself, and the meter looks perfect. The alternative is to refuse it.
+None.
 
 ## Rules that must always hold
 1. No reading is used in more than one pair.
@@ -12,6 +12,7 @@
 6. No reading goes missing: each is counted once, whether it's in a zone, in none, high or low, or unpaired.
 7. Two readings that could pair are never both left unpaired.
 8. Every plotted pair is in just one bias band. Unless the bias panel keeps the scatter's range, the bands depend only on the plotted pairs' reference values.
+9. No chart or list is made from one file given as both logs.
 
 ## Other rules that a user would notice
 - The window is 5 minutes, unless `--window` changes it.
@@ -37,6 +38,7 @@
 - A band's percentage is its mean bias over its mean reference value, and its SD is the sample standard deviation.
 - A zone's name is left off a polygon that it doesn't fit in. The count table is the key to the colors.
 - Logs that make no pairs still give a chart, with a warning on standard error.
+- One file as both logs is refused before any mistake inside the inputs, however the file is reached. That includes a pipe or a terminal.
 - An input that's refused leaves any earlier outputs as they were.
 - The list of pairs is saved before the chart, and stays if the chart then can't be written.
 - In that list, a name that a spreadsheet would run as a formula has a ' put before it.

@@ -16,7 +16,9 @@ The example's readings and zones are made up, and aren't a published error grid.
 | `-o`, `--out FILE` | Saves the SVG, which is otherwise printed |
 | `--pairs FILE` | Saves a CSV list of every pair and unpaired reading, with their lines in the logs |
 
-It exits with 1 for a mistake in an input, 2 for a wrong option or a file that can't be read, and 3 if an output can't be written.
+The two logs have to be separate files, though their contents may be the same.
+
+It exits with 1 for a mistake in an input, 2 for a wrong option, a file that can't be read or one file given as both logs, and 3 if an output can't be written.
 
 ## The logs
 Each is CSV in UTF-8, with these three columns in any order. Other columns are ignored.
@@ -67,11 +69,13 @@ The proofs start once the logs' rows and the zones' JSON have been read, and sto
 
 **Outputs**
 - No chart or list is written until all three inputs have been accepted, and the check that no output is an input has passed.
+- Nor is either written until the system has said that the two logs aren't the same file.
 - The command only succeeds if writing the chart did, and writing the list too if it was asked for.
 
 These are only tested:
 - Reading the files and the options.
 - The check that no output is an input or the other output. test/outputs.py tries it with links and redirections.
+- That one file as both logs is found however it's reached, and is reported first. The same script tries those ways.
 - The rest of the overlap check, including which way an outline runs. It's compared with a model that works another way, on shapes from the smallest scale to the largest.
 - The drawing, the wording of the table's rows, the shares, and the printed figures for bias. test/chart.py reads random charts by their own axes and key, and compares the marks, colors and figures with exact fractions.
 - Writing the rows of `--pairs` as CSV, which is read back for generated logs.

@@ -60,6 +60,18 @@ fn read_grid(file: cli.File) -> Grid {
   }
 }
 
+// Every reading would pair with itself, and the meter would look perfect.
+fn refuse_one_file_as_both_logs(options: Options) {
+  is_one_file = io.is_same_file(options.meter.path(), options.reference.path()) catch error {
+    fail Failure { trouble: :cannot_read, message: error.unquoted() }
+  }
+
+  if is_one_file {
+    names = "{options.meter.text()} and {options.reference.text()}"
+    fail Failure { trouble: :bad_usage, message: "the two logs are the same file: {names}" }
+  }
+}
+
 fn read_study(options: Options) -> Study {
   // The study is of just what was read, with each log in its own role, and the window as given.
   claim if succeeds {
@@ -145,6 +157,7 @@ fn run(options: Options) {
   claim if succeeds { write never failed and write(file: options.out) returned _ }
   claim if succeeds and options.pairs is not none { write(file: options.pairs) returned _ }
 
+  refuse_one_file_as_both_logs(options)
   study = read_study(options)
   refuse_to_overwrite(options)
   if options.pairs is some(file) { write(file, listing.to_csv(study)) }
