@@ -205,6 +205,14 @@ test "zones that overlap stop the command" with scenarios {
   })
 }
 
+test "zones whose names differ only by a space stop the command" with scenarios {
+  with_tool(() => {
+    write_file("z.json", two_zones.replace("B", "A "))
+    expect run_command("{inputs} --pairs p.csv") == refusal(1, "z.json: two zones are named A ")
+    expect read_file("p.csv") is none
+  })
+}
+
 test "a refused input leaves earlier outputs as they were" with scenarios {
   with_tool(() => {
     (name, text) = each(
