@@ -1,5 +1,6 @@
 // The lab's error zones: reading them from JSON, checking them, and finding a point's zone.
 import json { Json }
+import unicode
 import ./amounts { Amount }
 import ./geometry { Point }
 import ./overlaps { Overlap, stay_outside_each_other }
@@ -10,6 +11,14 @@ pub data Zone { name: Text, meaning: Text, polygons: List<Polygon> }
 // The zones go from the least serious to the most, so a zone's position is its severity.
 pub type Grid { pub readonly unit: Text, pub readonly zones: List<Zone> }
   claim have_no_overlap(polygons_of(@zones))
+  claim have_distinct_names(@zones)
+
+// Spaces around a name can't be seen on the chart, so they don't tell two zones apart.
+spec fn have_distinct_names(zones: [Zone]) -> Bool {
+  every j in 0..zones.size {
+    every i in 0..j { unicode.trim(zones[i].name) != unicode.trim(zones[j].name) }
+  }
+}
 
 spec fn polygons_of(zones: [Zone]) -> [Polygon] { zones.flat_map(zone => zone.polygons) }
 

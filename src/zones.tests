@@ -51,6 +51,44 @@ test "a file of the wrong shape is refused" {
   expect parse(each("", `{"unit": "mg/dL", "zones": []}`)) fails GridError.bad_json(_)
 }
 
+table Space      | written: Str {
+  space          | " "
+  tab            | "\t"
+  line_break     | "\n"
+  no_break_space | "\u{a0}"
+  wide_space     | "\u{3000}"
+}
+
+// These all read differently.
+table Word | written: Str {
+  upper    | "A"
+  lower    | "a"
+  joined   | "AB"
+  spaced   | "A B"
+}
+
+data PaddedName { before: List<Space>, word: Word, after: List<Space> }
+
+fn PaddedName.written(self) -> Text {
+  [@before, @after].map(spaces => spaces.map(space => space.written).join("")).join(@word.written)
+}
+
+test "names are refused just if they read the same, and are otherwise kept as written" (
+  names: [PaddedName; 3],
+) {
+  written = names.map(name => name.written())
+  var text = copy three_zones
+  for at, old_name in ["Good", "Low", "High"] {
+    text = text.replace("\"{old_name}\"", json.encode(written[at]))
+  }
+
+  if Set.of(names.map(name => name.word)).size == names.size {
+    expect parse(text).zones.map(zone => zone.name) == written
+  } else {
+    expect parse(text) fails GridError.repeated_name(_)
+  }
+}
+
 test "a byte-order mark is ignored" { expect complaint("\u{feff}{three_zones}") == "accepted" }
 
 test "a damaged file is read or refused, with no panic" (position: u16, new_byte: u8) {
