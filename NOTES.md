@@ -24,7 +24,7 @@ None.
 - One bad row, such as an error code or a blank in place of a value, stops the command. A row that's all blank is skipped, even above the header. Any other needs as many cells as the header.
 - The columns solution, time and value may each be given only once. Other columns may repeat a name.
 - A date with no time of day is refused. Times are read to the microsecond, and finer digits are dropped.
-- Two zones can't have exactly the same name.
+- Two zones can't have the same name once the spaces around each are dropped, including tabs and no-break spaces. Case matters, and a name that's accepted is shown as written.
 - Times without offsets are compared as written, with no allowance for a change of the clocks.
 - Rows that repeat are replicates, and each needs its own partner.
 - Negative values are accepted, since an instrument can report one for a blank solution.

@@ -57,6 +57,7 @@ The proofs start once the logs' rows and the zones' JSON have been read, and sto
 
 **Zones**
 - The zones are those of the file, in its order. Each polygon has the border and the inside of the corners written there, and doesn't cross or touch itself. An outline by itself is only refused for that, or for having fewer than three corners.
+- No two zones have the same name once the spaces around each are dropped. That names which do differ are accepted is only tested.
 - A pair of numbers gets the most serious zone that its exact values are inside or on the border of, and gets no zone only if there's none. That arithmetic can't overflow. "Inside" means that a ray from the point crosses the outline an odd number of times.
 - Every two polygons have passed the overlap check, which runs each time that zones are read. Two that pass have no edges that cross, and neither has a corner inside the other. That the check also finds the overlaps where outlines only touch, as two equal squares do, and that it lets mere neighbors pass, is only tested.
 
