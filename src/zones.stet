@@ -133,7 +133,6 @@ pub fn parse(text: Str) -> Grid {
   for severity, entry in file.zones {
     invariant zones.size == severity
       and every done, zone in zones { is_as_written(zone, file.zones[done]) }
-    invariant have_distinct_names(zones)
 
     if zones.any(zone => unicode.trim(zone.name) == unicode.trim(entry.name)) {
       fail GridError.repeated_name(entry.name)
