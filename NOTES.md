@@ -1,7 +1,7 @@
 # Notes
 
 ## Open questions about the spec
-None.
+- **Should other zone names that read alike be refused too?** Only the spaces around a name are dropped. So the count table can still have two rows that read the same, if names differ by a doubled space inside or by a zero-width character, or if a zone is named "Outside every zone".
 
 ## Rules that must always hold
 1. No reading is used in more than one pair.
