@@ -1,7 +1,7 @@
 # Notes
 
 ## Open questions about the spec
-- **Should other zone names that read alike be refused too?** Only the spaces around a name are dropped. So the count table can still have two rows that read the same, if names differ by a doubled space inside or by a zero-width character, or if a zone is named "Outside every zone".
+- **Should a pair that no criterion covers hold back a Pass?** Today it doesn't. A pair whose reference is high or low is covered only by criteria with neither bound, so with just "below 100" and "from 100", a meter's 50 against a reference's HI is in no row. A criterion with no bounds catches it.
 
 ## Rules that must always hold
 1. No reading is used in more than one pair.
@@ -12,7 +12,11 @@
 6. No reading goes missing: each is counted once, whether it's in a zone, in none, high or low, or unpaired.
 7. Two readings that could pair are never both left unpaired.
 8. Every plotted pair is in just one bias band. Unless the bias panel keeps the scatter's range, the bands depend only on the plotted pairs' reference values.
-9. No chart or list is made from one file given as both logs.
+9. No chart, list or verdict is made from one file given as both logs.
+10. A row of the verdict passes only if its percentage would be met, unrounded, however its high or low pairs turned out, and fails only if it couldn't be.
+11. The verdict is Pass only if every row passes.
+12. For each criterion, the groups' counts add up to those for all pairs.
+13. Criteria and groups never change which readings pair, or any pair's zone.
 
 ## Other rules that a user would notice
 - The window is 5 minutes, unless `--window` changes it.
@@ -22,9 +26,9 @@
 - Zones may leave gaps. A pair that's in none is counted in a row of its own, and is part of the total that the shares are taken from.
 - Solutions' names have to match exactly, including their case, once spaces around them are dropped. Column names, HI and LO may be in any case.
 - One bad row, such as an error code or a blank in place of a value, stops the command. A row that's all blank is skipped, even above the header. Any other needs as many cells as the header.
-- The columns solution, time and value may each be given only once. Other columns may repeat a name.
+- The columns solution, time and value, and the one that `by` names, may each be given only once. Other columns may repeat a name.
 - A date with no time of day is refused. Times are read to the microsecond, and finer digits are dropped.
-- Two zones can't have the same name once the spaces around each are dropped, including tabs and no-break spaces. Case matters, and a name that's accepted is shown as written.
+- Two zones, or two criteria, can't have the same name once the spaces around each are dropped, including tabs and no-break spaces. Case matters, and a name that's accepted is shown as written. Other names that read alike are accepted, such as two that differ by a doubled space inside, or a zone named "Outside every zone".
 - Times without offsets are compared as written, with no allowance for a change of the clocks.
 - Rows that repeat are replicates, and each needs its own partner.
 - Negative values are accepted, since an instrument can report one for a blank solution.
@@ -38,8 +42,12 @@
 - A band's percentage is its mean bias over its mean reference value, and its SD is the sample standard deviation.
 - A zone's name is left off a polygon that it doesn't fit in. The count table is the key to the colors.
 - Logs that make no pairs still give a chart, with a warning on standard error.
+- In the criteria, a `null` or a blank `by` is a mistake. `min_pairs` is judged by its value, so 20.0 is a whole number.
+- `by` may be in any case and have spaces around it, and may name `time` or `value` too. The reference's log needn't have that column.
+- A reading with no partner is in no row of the verdict, even if it's high or low.
+- The criteria are read after the zones and before the logs, and mistakes are reported in that order.
 - One file as both logs is refused before any mistake inside the inputs, however the file is reached. That includes a pipe or a terminal.
 - An input that's refused leaves any earlier outputs as they were.
-- The list of pairs is saved before the chart, and stays if the chart then can't be written.
+- The list of pairs is saved first, then the verdict's rows, and then the chart. One that can't be written stops the command, and those before it stay.
 - In that list, a name that a spreadsheet would run as a formula has a ' put before it.
-- An output may not be an input, or the other output. That includes standard output, if the chart is printed. A terminal or /dev/null may be shared.
+- An output may not be an input, or another output. That includes standard output, if the chart is printed. A terminal or /dev/null may be shared.
