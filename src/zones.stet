@@ -32,7 +32,7 @@ spec fn have_no_overlap(polygons: [Polygon]) -> Bool {
   }
 }
 
-type Name = Text where not it.is_blank(), "can't be blank"
+pub type Name = Text where not it.is_blank(), "can't be blank"
 type Outlines = List<List<(Amount, Amount)>> where it.size > 0, "needs at least one polygon"
 type ZoneEntries = List<ZoneEntry> where it.size > 0, "needs at least one zone"
 
