@@ -13,13 +13,17 @@ pub data Reading { line: Size, solution: Text, time: Time, value: Value }
 // A time that has no offset from UTC is held as if it were in UTC.
 pub data Time { moment: Moment, has_offset: Bool = false }
 
+// `groups` has each reading's cell in the column that the log was read by, and is empty if there's
+// no such column. It's kept out of the readings, so that pairing can't see it.
+pub data Log { readings: List<Reading> = [], groups: List<Text> = [] }
+
 pub data LogError { line: Size, problem: Problem }
 
 pub type Problem =
   | not_csv(csv.ErrorKind)
   | missing_column(Text)
   | repeated_column(Text)
-  | no_solution
+  | blank_cell(column: Text)
   | bad_time(Text)
   | bad_value(Text)
   | number_does_not_fit(Text)
@@ -29,7 +33,7 @@ pub fn LogError.message(self) -> Text {
     :not_csv(kind) => "{kind.message()}"
     :missing_column(name) => "the header has no column named {name}"
     :repeated_column(name) => "the header has more than one column named {name}"
-    :no_solution => "the solution is blank"
+    :blank_cell(column) => "the {column} is blank"
     :bad_time(cell) => "\"{cell}\" isn't a date and time, such as 2027-01-07 09:30:00"
     :bad_value(cell) => "\"{cell}\" isn't a number, HI or LO"
     :number_does_not_fit(cell) => "{cell} has more than 9 decimal places, or is beyond a billion"
@@ -70,7 +74,9 @@ fn parse_time(cell: Str) -> Time? {
   Time { moment: try parsed.moment(), has_offset }
 }
 
-data Columns { count: Size, solution: Size, time: Size, value: Size }
+data Columns { names: List<Text>, solution: Size, time: Size, value: Size, group: Size? }
+
+fn column_name(written: Str) -> Text { unicode.lower(written.trim()) }
 
 fn find_column(names: [Text], wanted: Str) -> Size {
   if names.count(name => name == wanted) > 1 { fail Problem.repeated_column(wanted) }
@@ -78,20 +84,27 @@ fn find_column(names: [Text], wanted: Str) -> Size {
 }
 
 // Other columns may repeat a name, which `csv.named_reader` would refuse.
-fn parse_header(row: [Text]) -> Columns {
-  names = row.map(cell => cell.trim().lower_ascii())
+fn parse_header(row: [Text], by: Str?) -> Columns {
+  names = row.map(cell => column_name(cell))
   Columns {
-    count: names.size,
+    names,
     solution: find_column(names, "solution"),
     time: find_column(names, "time"),
     value: find_column(names, "value"),
+    group: by.map(name => find_column(names, column_name(name))),
   }
 }
 
+// Reads the name of a solution or of a group.
+fn parse_name(row: [Text], columns: Columns, at: Size) -> Text {
+  name = unicode.trim(row[at])
+  if name.is_empty() { fail Problem.blank_cell(columns.names[at]) }
+  name
+}
+
 fn parse_row(line: Size, row: [Text], columns: Columns) -> Reading {
-  if row.size != columns.count { fail Problem.not_csv(:wrong_cell_count) }
-  solution = unicode.trim(row[columns.solution])
-  if solution.is_empty() { fail Problem.no_solution }
+  if row.size != columns.names.size { fail Problem.not_csv(:wrong_cell_count) }
+  solution = parse_name(row, columns, columns.solution)
   time_cell = unicode.trim(row[columns.time])
   time = parse_time(time_cell) else fail Problem.bad_time(time_cell)
   Reading { line, solution, time, value: parse_value(unicode.trim(row[columns.value])) }
@@ -108,16 +121,17 @@ fn next_filled_row(edit rows: csv.Reader) -> Bool {
 
 // Returns the readings in the order of the file. One bad row fails the whole log, since leaving it
 // out would change the results.
-pub fn parse(text: Str) -> List<Reading> {
-  var readings = List<Reading>(), line: Size = 1
+pub fn parse(text: Str, by: Str? = none) -> Log {
+  var log = Log {}, line: Size = 1
   {
     var rows = csv.reader(text, ',')
     if not next_filled_row(edit rows) { fail Problem.missing_column("solution") }
     line = rows.line
-    columns = parse_header(rows.row)
+    columns = parse_header(rows.row, by)
     while next_filled_row(edit rows) {
       line = rows.line
-      readings.push(parse_row(line, rows.row, columns))
+      log.readings.push(parse_row(line, rows.row, columns))
+      if columns.group is some(at) { log.groups.push(parse_name(rows.row, columns, at)) }
     }
   } catch failure {
     fail match failure {
@@ -126,5 +140,5 @@ pub fn parse(text: Str) -> List<Reading> {
     }
   }
 
-  readings
+  log
 }

@@ -1,19 +1,20 @@
 import time
 
-fn log_of(rows: Str) -> List<Reading> { parse("solution,time,value\n{rows}") }
+fn log_of(rows: Str) -> List<Reading> { parse("solution,time,value\n{rows}").readings }
 
 fn value_of(cell: Str) -> Value { log_of("S1,2027-01-07 09:00,{cell}")[0].value }
 
 fn time_of(cell: Str) -> Time { log_of("S1,{cell},100")[0].time }
 
-fn complaint(text: Str) -> Text {
-  _ = parse(text) catch error { return error.message() }
+fn complaint(text: Str, by: Str? = none) -> Text {
+  _ = parse(text, by) catch error { return error.message() }
   "accepted"
 }
 
 test "columns are found by name, and blank rows are skipped" {
-  readings =
-    parse("\u{feff}Value, Time ,Lot,SOLUTION\r\n\r\n,,,\r\n 5.5 ,2027-01-07 09:00,7, S1\r\n")
+  readings = parse(
+    "\u{feff}Value, Time ,Lot,SOLUTION\r\n\r\n,,,\r\n 5.5 ,2027-01-07 09:00,7, S1\r\n"
+  ).readings
   expect readings.map(reading => (reading.line, reading.solution, reading.value.text()))
     == [(4, "S1", "5.5")]
 }
@@ -47,7 +48,7 @@ test "blank rows change nothing but the numbers of the lines" (
   row = "S1,2027-01-07 09:00,90\n"
   text = "{blank_lines(above)}solution,time,value\n{blank_lines(between)}{row}{blank_lines(below)}"
   line = above.size + between.size + 2
-  expect parse(text) == [Reading { ..log_of(row)[0], line }]
+  expect parse(text).readings == [Reading { ..log_of(row)[0], line }]
   expect complaint(text.replace("90", "?")).starts_with("line {line}:")
   expect complaint(text.replace("value", "?")).starts_with("line {above.size + 1}:")
 }
@@ -77,7 +78,7 @@ test "other columns change nothing, wherever they are" (others: List<(u8, OtherC
 
   header = columns.map(column => column.0).join(",")
   row = columns.map(column => column.1).join(",")
-  expect parse("{header}\n{row}") == log_of("S1,2027-01-07 09:00,90")
+  expect parse("{header}\n{row}").readings == log_of("S1,2027-01-07 09:00,90")
 }
 
 test "a column that's needed can't be given twice" {
@@ -93,6 +94,25 @@ test "a row that's short is refused, even if it has the three cells" {
 
 test "a solution keeps its case and its inner spaces, and loses those around it" {
   expect log_of("\u{a0}Lot 7b\t,2027-01-07 09:00,1")[0].solution == "Lot 7b"
+}
+
+test "groups come from a column that's found as the others are, and change no reading" {
+  text =
+    "solution, LÖT ,time,value\nS1,\u{a0}L 1\t,2027-01-07 09:00,90\n,,,\nS2,l 1,2027-01-07 09:00,HI"
+  plain = parse(text)
+  expect plain.groups.is_empty()
+  expect parse(text, each("löt", " Löt ")) == Log { ..plain, groups: ["L 1", "l 1"] }
+  expect parse(text, "solution") == Log { ..plain, groups: ["S1", "S2"] }
+}
+
+test "the groups' column can't be missing, repeated or blank, if it's asked for" {
+  (rest, message) = each(
+    ("", "line 1: the header has no column named lot"),
+    (",lot,LOT", "line 1: the header has more than one column named lot"),
+    (",lot\nS1,2027-01-07 09:00,90,\u{a0}", "line 2: the lot is blank"),
+  )
+  expect complaint("solution,time,value{rest}", "lot") == message
+  expect complaint("solution,time,value{rest}") == "accepted"
 }
 
 type MicrosOfYear = Int where 0 <= it < 365 * 86_400_000_000

@@ -48,7 +48,7 @@ fn read_text(file: cli.File) -> Text {
 
 fn read_log(file: cli.File) -> List<Reading> {
   text = read_text(file)
-  logs.parse(text) catch error {
+  (logs.parse(text).readings) catch error {
     fail Failure { trouble: :bad_input, message: "{file.text()}: {error.message()}" }
   }
 }

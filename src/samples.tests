@@ -10,7 +10,7 @@ fn log_of(values: [Str]) -> List<Reading> {
     if not value.is_empty() { text.add("S{at + 1},2027-01-07 09:00,{value}\n") }
   }
 
-  logs.parse(text)
+  logs.parse(text).readings
 }
 
 // Each word is "reference,meter" for a solution of its own. A missing reading is left empty.
@@ -39,7 +39,7 @@ fn log_from(samples: [Sample]) -> List<Reading> {
   rows = samples.map(
     sample => "{sample.solution},2027-01-07 09:{sample.minute.zero_pad(2)},{sample.display.cell}\n"
   )
-  logs.parse("solution,time,value\n{rows.join("")}")
+  logs.parse("solution,time,value\n{rows.join("")}").readings
 }
 
 pub fn study_from(meter: [Sample], reference: [Sample]) -> Study {
