@@ -15,7 +15,7 @@ pub data Time { moment: Moment, has_offset: Bool = false }
 
 // `groups` has each reading's cell in the column that the log was read by, and is empty if there's
 // no such column. It's kept out of the readings, so that pairing can't see it.
-pub data Log { readings: List<Reading> = [], groups: List<Text> = [] }
+pub data LogFile { readings: List<Reading> = [], groups: List<Text> = [] }
 
 pub data LogError { line: Size, problem: Problem }
 
@@ -121,8 +121,8 @@ fn next_filled_row(edit rows: csv.Reader) -> Bool {
 
 // Returns the readings in the order of the file. One bad row fails the whole log, since leaving it
 // out would change the results.
-pub fn parse(text: Str, by: Str? = none) -> Log {
-  var log = Log {}, line: Size = 1
+pub fn parse(text: Str, by: Str? = none) -> LogFile {
+  var log = LogFile {}, line: Size = 1
   {
     var rows = csv.reader(text, ',')
     if not next_filled_row(edit rows) { fail Problem.missing_column("solution") }

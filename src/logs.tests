@@ -101,8 +101,8 @@ test "groups come from a column that's found as the others are, and change no re
     "solution, LÖT ,time,value\nS1,\u{a0}L 1\t,2027-01-07 09:00,90\n,,,\nS2,l 1,2027-01-07 09:00,HI"
   plain = parse(text)
   expect plain.groups.is_empty()
-  expect parse(text, each("löt", " Löt ")) == Log { ..plain, groups: ["L 1", "l 1"] }
-  expect parse(text, "solution") == Log { ..plain, groups: ["S1", "S2"] }
+  expect parse(text, each("löt", " Löt ")) == LogFile { ..plain, groups: ["L 1", "l 1"] }
+  expect parse(text, "solution") == LogFile { ..plain, groups: ["S1", "S2"] }
 }
 
 test "the groups' column can't be missing, repeated or blank, if it's asked for" {

@@ -4,8 +4,10 @@ import file_details
 import io
 import system
 import ./chart
+import ./criteria { Criteria }
+import ./judging { Judgment }
 import ./listing
-import ./logs { Reading }
+import ./logs { LogFile }
 import ./pairing
 import ./study { Study }
 import ./zones { Grid }
@@ -15,6 +17,7 @@ data Options {
   meter: cli.File,  // the meter's log: CSV with the columns solution, time and value
   reference: cli.File,  // the reference instrument's log, in the same form
   zones: cli.File,  // the error zones: JSON, from the least serious to the most
+  criteria: cli.File?,  // the acceptance criteria, as JSON: Fail exits with 4, and Undecided with 5
   window: Window = 5m,  // the most time between the two readings of a pair
   title: Text = "Meter accuracy",  // the chart's heading
   out: cli.File?,  // where to save the SVG, instead of printing it
@@ -27,6 +30,7 @@ Options is cli.Cli {
   meter as "--meter FILE"
   reference as "--reference FILE"
   zones as "--zones FILE"
+  criteria as "--criteria FILE"
   out as "-o --out FILE"
   pairs as "--pairs FILE"
 }
@@ -46,9 +50,9 @@ fn read_text(file: cli.File) -> Text {
   }
 }
 
-fn read_log(file: cli.File) -> List<Reading> {
+fn read_log(file: cli.File, by: Str?) -> LogFile {
   text = read_text(file)
-  (logs.parse(text).readings) catch error {
+  logs.parse(text, by) catch error {
     fail Failure { trouble: :bad_input, message: "{file.text()}: {error.message()}" }
   }
 }
@@ -56,6 +60,13 @@ fn read_log(file: cli.File) -> List<Reading> {
 fn read_grid(file: cli.File) -> Grid {
   text = read_text(file)
   zones.parse(text) catch error {
+    fail Failure { trouble: :bad_input, message: "{file.text()}: {error.message()}" }
+  }
+}
+
+fn read_criteria(file: cli.File, grid: Grid) -> Criteria {
+  text = read_text(file)
+  criteria.parse(text, grid) catch error {
     fail Failure { trouble: :bad_input, message: "{file.text()}: {error.message()}" }
   }
 }
@@ -72,25 +83,31 @@ fn refuse_one_file_as_both_logs(options: Options) {
   }
 }
 
-fn read_study(options: Options) -> Study {
+// There's no judgment without criteria.
+data Results { study: Study, judgment: Judgment? }
+
+fn read_study(options: Options) -> Results {
   // The study is of just what was read, with each log in its own role, and the window as given.
   claim if succeeds {
-    result.window == options.window
-      and read_grid(options.zones) returned result.grid
-      and read_log(options.meter) returned result.meter
-      and read_log(options.reference) returned result.reference
+    result.study.window == options.window
+      and read_grid(options.zones) returned result.study.grid
+      and read_log(options.meter) returned LogFile { readings: result.study.meter, .. }
+      and read_log(options.reference) returned LogFile { readings: result.study.reference, .. }
   }
 
   grid = read_grid(options.zones)
-  meter = read_log(options.meter)
-  reference = read_log(options.reference)
-  if not pairing.times_are_comparable(meter, reference) {
+  acceptance = options.criteria.map(file => read_criteria(file, grid))
+  meter = read_log(options.meter, acceptance?.by)
+  reference = read_log(options.reference, none)
+  if not pairing.times_are_comparable(meter.readings, reference.readings) {
     message =
       "some times in the logs have an offset from UTC and some don't, so they can't be compared"
     fail Failure { trouble: :bad_input, message }
   }
 
-  Study.new(grid, meter, reference, options.window)
+  study = Study.new(grid, meter.readings, reference.readings, options.window)
+  judgment = acceptance.map(given => judging.judge(study, given.list, meter.groups))
+  Results { study, judgment }
 }
 
 fn would_overwrite(a: Path, b: Path) -> Bool {
@@ -117,6 +134,7 @@ fn refuse_to_overwrite(options: Options) {
   if options.pairs is some(file) { outputs.push(named(file)) }
 
   var others = [options.meter, options.reference, options.zones].map(file => named(file))
+  if options.criteria is some(file) { others.push(named(file)) }
   for output in outputs {
     for other in others {
       is_unsafe = would_overwrite(output.path, other.path) catch error {
@@ -139,7 +157,8 @@ fn write(file: cli.File?, text: Str) {
   }
 }
 
-fn run(options: Options) {
+// Returns the exit code.
+fn run(options: Options) -> u8 {
   // Nothing is saved or printed until every input is accepted, and the outputs are found safe.
   claim before write(_, _) {
     read_study(options) returned _ and refuse_to_overwrite(options) returned _
@@ -158,23 +177,20 @@ fn run(options: Options) {
   claim if succeeds and options.pairs is not none { write(file: options.pairs) returned _ }
 
   refuse_one_file_as_both_logs(options)
-  study = read_study(options)
+  Results { study, judgment } = read_study(options)
   refuse_to_overwrite(options)
   if options.pairs is some(file) { write(file, listing.to_csv(study)) }
   write(options.out, chart.draw(study, options.title))
   if study.comparisons.is_empty() {
     Log.line("zonechart: warning: no readings paired; check the solutions' names and the clocks")
   }
+
+  if judgment is some(found) { found.verdict().exit_code } else { 0 }
 }
 
 fn main() -> u8 {
   options = cli.read<Options>("zonechart") catch error { return cli.report(error) }
   run(options) catch failure {
-    return io.report(
-      failure.trouble.exit_code,
-      "zonechart: {system.unquoted_line(failure.message)}",
-    )
+    io.report(failure.trouble.exit_code, "zonechart: {system.unquoted_line(failure.message)}")
   }
-
-  0
 }

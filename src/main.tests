@@ -21,10 +21,18 @@ const reference_log = """
   S4,2027-01-07 09:46,50
   """
 
+// Of those logs' four pairs, two are in Good and one has a HI.
+const half_good = `{"criteria": [{"name": "Half", "zone": "Good", "percent": 50}]}`
+
 const inputs = "--meter m.csv --reference r.csv --zones z.json"
 
 fn with_tool(scene: fn()) {
-  files = [("m.csv", meter_log), ("r.csv", reference_log), ("z.json", three_zones)]
+  files = [
+    ("m.csv", meter_log),
+    ("r.csv", reference_log),
+    ("z.json", three_zones),
+    ("c.json", half_good),
+  ]
   scenarios.run(main, autostart: false, files: files.map(x => (x.0, x.1.bytes)), scene)
 }
 
@@ -136,6 +144,16 @@ test "an input is never overwritten" with scenarios {
     name = each("m.csv", "r.csv", "z.json")
     before = read_file(name)
     expect run_command("{inputs} {each("-o", "--pairs")} ./{name}")
+      == refusal(2, "./{name} would overwrite {name}")
+    expect read_file(name) == before
+  })
+}
+
+test "with criteria too, an input is never overwritten" with scenarios {
+  with_tool(() => {
+    name = each("m.csv", "r.csv", "z.json", "c.json")
+    before = read_file(name)
+    expect run_command("{inputs} --criteria c.json {each("-o", "--pairs")} ./{name}")
       == refusal(2, "./{name} would overwrite {name}")
     expect read_file(name) == before
   })
@@ -287,6 +305,47 @@ test "wide zones, or an unpaired reading, don't stretch the bias bands" with sce
     expect band_edges() == "0|10|20|30|40|50|60|70|80|90|100"
     expect band_sizes() == "0|0|0|0|0|0|0|0|0|2"
     expect band_means() == "–|–|–|–|–|–|–|–|–|+1.0"
+  })
+}
+
+test "the verdict gives the exit code, once every output is written" with scenarios {
+  with_tool(() => {
+    (percent, exit_code) = each(("50", u8(0)), ("75", u8(5)), ("76", u8(4)))
+    write_file("c.json", half_good.replace("50", percent))
+    expect run_command("{inputs} --criteria c.json -o c.svg --pairs p.csv")
+      == CommandResult { exit_code }
+    expect run_command("{inputs} --pairs plain.csv").exit_code == 0
+    expect read_file("c.svg") is not none and read_file("p.csv") == read_file("plain.csv")
+    expect run_command("{inputs} --criteria c.json -o nowhere/c.svg").exit_code == 3
+  })
+}
+
+test "logs that make no pairs never pass" with scenarios {
+  with_tool(() => {
+    write_file("m.csv", "solution,time,value")
+    write_file("c.json", half_good.replace("50}]", `0}], "by": "solution"`))
+    finished = run_command("{inputs} --criteria c.json")
+    expect finished.exit_code == 5 and finished.stderr.contains("no readings paired")
+  })
+}
+
+test "criteria that can't be read or used leave earlier outputs as they were" with scenarios {
+  with_tool(() => {
+    write_file("c.svg", "old chart")
+    expect run_command("{inputs} --criteria x -o c.svg") == refusal(2, "x: no such file or folder")
+
+    write_file("x", half_good.replace("Good", "Amber"))
+    expect run_command("{inputs} --criteria x -o c.svg")
+      == refusal(1, "x: criterion Half: there's no zone named Amber")
+
+    write_file("x", half_good.replace("]", `], "by": "lot"`))
+    write_file(
+      "m.csv",
+      "solution,time,value,lot\nS1,2027-01-07 09:00,104,L1\nS1,2027-01-07 09:10,195,",
+    )
+    expect run_command("{inputs} --criteria x -o c.svg")
+      == refusal(1, "m.csv: line 3: the lot is blank")
+    expect read_file("c.svg") == "old chart"
   })
 }
 
