@@ -16,7 +16,7 @@ data Row { label: Text, note: Text = "", swatch: Text? = none, cells: [Text; 2] 
 data Table { header: Row, rows: List<Row>, total: Row }
 
 // Only all of the pairs show as 100%, and only none of them as 0%.
-fn share(count: Int, total: Int) -> Text {
+pub fn share(count: Int, total: Int) -> Text {
   if total == 0 { return "–" }
   tenths = (2000 * count + total) / (2 * total)
   if tenths == 0 and count > 0 { return "<0.1%" }

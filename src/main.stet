@@ -10,6 +10,7 @@ import ./listing
 import ./logs { LogFile }
 import ./pairing
 import ./study { Study }
+import ./verdict_table
 import ./zones { Grid }
 
 // Pairs a meter's readings with reference values, and charts them over error zones.
@@ -22,7 +23,8 @@ data Options {
   title: Text = "Meter accuracy",  // the chart's heading
   out: cli.File?,  // where to save the SVG, instead of printing it
   pairs: cli.File?,  // where to save a CSV list of the pairs and the unpaired readings
-}
+  verdict: cli.File?,  // where to save a CSV list of each criterion's results
+} where verdict is none or criteria is not none, "--verdict needs --criteria"
 
 type Window = Duration where it >= 0s, "can't be negative"
 
@@ -33,6 +35,7 @@ Options is cli.Cli {
   criteria as "--criteria FILE"
   out as "-o --out FILE"
   pairs as "--pairs FILE"
+  verdict as "--verdict FILE"
 }
 
 table Trouble  | exit_code: u8 {
@@ -132,6 +135,7 @@ fn refuse_to_overwrite(options: Options) {
   printed = NamedFile { path: "/dev/stdout", name: "standard output" }
   var outputs: List<NamedFile> = [options.out.map(file => named(file)) else printed]
   if options.pairs is some(file) { outputs.push(named(file)) }
+  if options.verdict is some(file) { outputs.push(named(file)) }
 
   var others = [options.meter, options.reference, options.zones].map(file => named(file))
   if options.criteria is some(file) { others.push(named(file)) }
@@ -164,7 +168,7 @@ fn run(options: Options) -> u8 {
     read_study(options) returned _ and refuse_to_overwrite(options) returned _
   }
 
-  // No chart or list is made from one file that's given as both logs.
+  // No chart, list or verdict is made from one file that's given as both logs.
   claim before write(_, _) {
     io.is_same_file(options.meter.path(), options.reference.path()) returned false
   }
@@ -175,11 +179,16 @@ fn run(options: Options) -> u8 {
   // An output that's lost is never passed off as a success.
   claim if succeeds { write never failed and write(file: options.out) returned _ }
   claim if succeeds and options.pairs is not none { write(file: options.pairs) returned _ }
+  claim if succeeds and options.verdict is not none { write(file: options.verdict) returned _ }
 
   refuse_one_file_as_both_logs(options)
   Results { study, judgment } = read_study(options)
   refuse_to_overwrite(options)
   if options.pairs is some(file) { write(file, listing.to_csv(study)) }
+  if (options.verdict, judgment) is (some(file), some(found)) {
+    write(file, verdict_table.to_csv(found))
+  }
+
   write(options.out, chart.draw(study, options.title))
   if study.comparisons.is_empty() {
     Log.line("zonechart: warning: no readings paired; check the solutions' names and the clocks")

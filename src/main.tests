@@ -153,7 +153,7 @@ test "with criteria too, an input is never overwritten" with scenarios {
   with_tool(() => {
     name = each("m.csv", "r.csv", "z.json", "c.json")
     before = read_file(name)
-    expect run_command("{inputs} --criteria c.json {each("-o", "--pairs")} ./{name}")
+    expect run_command("{inputs} --criteria c.json {each("-o", "--pairs", "--verdict")} ./{name}")
       == refusal(2, "./{name} would overwrite {name}")
     expect read_file(name) == before
   })
@@ -310,7 +310,7 @@ test "wide zones, or an unpaired reading, don't stretch the bias bands" with sce
 
 test "the verdict gives the exit code, once every output is written" with scenarios {
   with_tool(() => {
-    (percent, exit_code) = each(("50", u8(0)), ("75", u8(5)), ("76", u8(4)))
+    (percent, exit_code) = each(("50", 0), ("75", 5), ("76", 4))
     write_file("c.json", half_good.replace("50", percent))
     expect run_command("{inputs} --criteria c.json -o c.svg --pairs p.csv")
       == CommandResult { exit_code }
@@ -346,6 +346,186 @@ test "criteria that can't be read or used leave earlier outputs as they were" wi
     expect run_command("{inputs} --criteria x -o c.svg")
       == refusal(1, "m.csv: line 3: the lot is blank")
     expect read_file("c.svg") == "old chart"
+  })
+}
+
+// A is within 20% of the reference, B is within 50%, and C is the rest, up to (600, 900).
+const graded_zones = `
+  {"unit": "mg/dL", "zones": [
+    {"name": "A", "polygons": [[[0, 0], [600, 480], [600, 720]]]},
+    {"name": "B", "polygons": [[[0, 0], [600, 300], [600, 480]], [[0, 0], [600, 720], [600, 900]]]},
+    {"name": "C", "polygons": [[[0, 0], [600, 0], [600, 300]], [[0, 0], [600, 900], [0, 900]]]}
+  ]}
+  `
+
+// Runs the command on these inputs, and returns its exit code and the rows of its verdict. Each of
+// the meter's readings ends with its lot.
+fn rows_judged(meter: Str, reference: Str, requirements: Str) -> (Int, List<Text>) {
+  write_file("m.csv", log_of(meter).replace("value", "value,Lot"))
+  write_file("r.csv", log_of(reference))
+  write_file("z.json", graded_zones)
+  write_file("c.json", requirements)
+  finished = run_command("{inputs} --criteria c.json -o c.svg --verdict v.csv")
+  expect finished == CommandResult { exit_code: finished.exit_code }
+  saved = read_file("v.csv") else panic("there's no verdict")
+  expect saved.lines()[0] == "criterion,group,plotted,within,high_or_low,share,result"
+  (finished.exit_code, saved.lines()[1..].map(line => "{line}"))
+}
+
+test "each criterion has its own zone and range" with scenarios {
+  with_tool(() => {
+    meter = "G050,09:00,52,L1 G100,09:10,101,L1 G100,09:20,120,L1 G300,09:30,290,L1"
+    reference = "G050,09:00,50 G100,09:10,99.9 G100,09:20,100 G300,09:30,300"
+    requirements = `
+      {"criteria": [
+        {"name": "In A", "zone": "A", "percent": 75, "min_pairs": 4},
+        {"name": "A or B", "zone": " B ", "percent": 100},
+        {"name": "Low range", "zone": "A", "percent": 95, "from": 0, "below": 100},
+        {"name": "High range", "zone": "A", "percent": 50, "from": 100}
+      ]}
+      `
+    expect rows_judged(meter, reference, requirements)
+      == (
+        0,
+        [
+          "In A,,4,3,0,75.0%,pass",
+          "A or B,,4,4,0,100.0%,pass",
+          "Low range,,2,2,0,100.0%,pass",
+          "High range,,2,1,0,50.0%,pass",
+        ],
+      )
+  })
+}
+
+test "each lot is judged by itself, even one with no pair" with scenarios {
+  with_tool(() => {
+    meter = """
+      G100,09:00,104,L2 G100,09:10,130,L1 G200,09:20,190,\u{a0}L2\u{a0} G200,09:30,210,L1
+      G300,09:40,310,L2 G300,09:50,9999,L1 G400,10:00,380,L2 G400,10:10,395,L3
+      """
+    reference = """
+      G100,09:00,100 G100,09:10,100 G200,09:20,200 G200,09:30,200 G300,09:40,300 G300,09:50,300
+      G400,10:00,400
+      """
+    requirements = `
+      {"by": "lot", "criteria": [
+        {"name": "In A", "zone": "A", "percent": 70},
+        {"name": "Any zone", "zone": "C", "percent": 60}
+      ]}
+      `
+    expect rows_judged(meter, reference, requirements)
+      == (
+        4,
+        [
+          "In A,,7,5,0,71.4%,pass",
+          "In A,L2,4,4,0,100.0%,pass",
+          "In A,L1,3,1,0,33.3%,fail",
+          "In A,L3,0,0,0,,too few",
+          "Any zone,,7,6,0,85.7%,pass",
+          "Any zone,L2,4,4,0,100.0%,pass",
+          "Any zone,L1,3,2,0,66.7%,pass",
+          "Any zone,L3,0,0,0,,too few",
+        ],
+      )
+  })
+}
+
+test "high or low pairs can leave a row undecided" with scenarios {
+  with_tool(() => {
+    meter = """
+      G100,09:00,104,L1 G200,09:10,195,L1 G240,09:20,LO,L1 G300,09:30,310,L1 G700,09:40,590,L1
+      G700,09:50,HI,L1
+      """
+    reference = "G100,09:00,100 G200,09:10,200 G240,09:20,233.9 G300,09:30,300 G700,09:40,HI"
+    requirements = `
+      {"criteria": [
+        {"name": "Strict", "zone": "A", "percent": 100},
+        {"name": "Loose", "zone": "A", "percent": 60},
+        {"name": "From zero", "zone": "A", "percent": 75, "from": 0},
+        {"name": "Enough pairs", "zone": "A", "percent": 60, "min_pairs": 4}
+      ]}
+      `
+    expect rows_judged(meter, reference, requirements)
+      == (
+        5,
+        [
+          "Strict,,3,3,2,100.0%,undecided",
+          "Loose,,3,3,2,100.0%,pass",
+          "From zero,,3,3,1,100.0%,pass",
+          "Enough pairs,,3,3,2,100.0%,too few",
+        ],
+      )
+  })
+}
+
+test "percentages are compared exactly" with scenarios {
+  with_tool(() => {
+    meter = "G100,09:00,104,L1 G200,09:10,150,L1 G300,09:20,310,L1 G580,09:30,HI,L1"
+    reference = "G100,09:00,100 G200,09:10,200 G300,09:20,300 G580,09:30,580"
+    requirements = `
+      {"criteria": [
+        {"name": "Just under", "zone": "A", "percent": 66.666666666, "below": 500},
+        {"name": "Just over", "zone": "A", "percent": 66.666666667, "below": 500},
+        {"name": "In reach", "zone": "A", "percent": 75},
+        {"name": "Out of reach", "zone": "A", "percent": 75.1}
+      ]}
+      `
+    expect rows_judged(meter, reference, requirements)
+      == (
+        4,
+        [
+          "Just under,,3,2,0,66.7%,pass",
+          "Just over,,3,2,0,66.7%,fail",
+          "In reach,,3,2,1,66.7%,undecided",
+          "Out of reach,,3,2,1,66.7%,fail",
+        ],
+      )
+  })
+}
+
+test "the groups may be the solutions" with scenarios {
+  with_tool(() => {
+    meter = "G300,09:00,310,L1 G100,09:10,160,L1 G300,09:20,280,L1"
+    reference = "G300,09:00,300 G100,09:10,100 G300,09:20,300 G500,09:30,500"
+    requirements = `
+      {"by": "solution", "criteria": [
+        {"name": "A or B", "zone": "B", "percent": 60, "min_pairs": 2}
+      ]}
+      `
+    expect rows_judged(meter, reference, requirements)
+      == (
+        5,
+        [
+          "A or B,,3,2,0,66.7%,pass",
+          "A or B,G300,2,2,0,100.0%,pass",
+          "A or B,G100,1,0,0,0.0%,too few",
+        ],
+      )
+  })
+}
+
+test "--verdict needs --criteria" with scenarios {
+  with_tool(() => {
+    finished = run_command("{inputs} -o c.svg --verdict v.csv")
+    expect finished.exit_code == 2 and finished.stderr.contains("--verdict needs --criteria")
+    expect read_file("c.svg") is none and read_file("v.csv") is none
+  })
+}
+
+test "the verdict can't share a file with another output" with scenarios {
+  with_tool(() => {
+    expect run_command("{inputs} --criteria c.json {each("-o", "--pairs")} new --verdict ./new")
+      == refusal(2, "./new would overwrite new")
+  })
+}
+
+test "the verdict is saved after the list and before the chart" with scenarios {
+  with_tool(() => {
+    names = ["p.csv", "v.csv", "c.svg"]
+    lost = each(0..3)
+    outputs = "--pairs p.csv --verdict v.csv -o c.svg".replace(names[lost], "nowhere/x")
+    expect run_command("{inputs} --criteria c.json {outputs}").exit_code == 3
+    for at, name in names { expect (read_file(name) is not none) == (at < lost) }
   })
 }
 
