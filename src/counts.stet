@@ -6,8 +6,8 @@ import ./palette
 import ./study { Fate, Study }
 import ./svg { Font, Rect }
 
-const row_padding = 14.0
-const first_baseline = 20.0
+pub const row_padding = 14.0
+pub const first_baseline = 20.0
 const line_height = 16.0
 const column_width = 80.0
 
@@ -105,7 +105,7 @@ fn reading_table(study: Study) -> Table {
 // The space for the table, which grows downward as it's drawn.
 pub data Column { left: F64, right: F64, bottom: F64, drawing: Html = "" }
 
-fn Column.add_wrapped(edit self, left: F64, text: Str, font: Font) {
+pub fn Column.add_wrapped(edit self, left: F64, text: Str, font: Font) {
   if text.is_blank() { return }
   for line in wrapping.at_spaces(text, font.room, words => font.width_of(words)) {
     @drawing.add(svg.text(left, @bottom + first_baseline, line, font))

@@ -189,7 +189,7 @@ fn run(options: Options) -> u8 {
     write(file, verdict_table.to_csv(found))
   }
 
-  write(options.out, chart.draw(study, options.title))
+  write(options.out, chart.draw(study, options.title, judgment))
   if study.comparisons.is_empty() {
     Log.line("zonechart: warning: no readings paired; check the solutions' names and the clocks")
   }

@@ -310,12 +310,15 @@ test "wide zones, or an unpaired reading, don't stretch the bias bands" with sce
 
 test "the verdict gives the exit code, once every output is written" with scenarios {
   with_tool(() => {
-    (percent, exit_code) = each(("50", 0), ("75", 5), ("76", 4))
+    (percent, exit_code, verdict) =
+      each(("50", 0, "Pass"), ("75", 5, "Undecided"), ("76", 4, "Fail"))
     write_file("c.json", half_good.replace("50", percent))
     expect run_command("{inputs} --criteria c.json -o c.svg --pairs p.csv")
       == CommandResult { exit_code }
     expect run_command("{inputs} --pairs plain.csv").exit_code == 0
-    expect read_file("c.svg") is not none and read_file("p.csv") == read_file("plain.csv")
+    expect read_file("c.svg") is some(picture)
+      and texts_in(picture).starts_with("Meter accuracy|Verdict: {verdict}|")
+    expect read_file("p.csv") == read_file("plain.csv")
     expect run_command("{inputs} --criteria c.json -o nowhere/c.svg").exit_code == 3
   })
 }
