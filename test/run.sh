@@ -51,6 +51,17 @@ expect_text err 'results would overwrite latest'
 expect_exit 2 "$PROGRAM" --meter meter.csv --reference reference.csv --zones zones.json --pairs out
 expect_text err 'out would overwrite standard output'
 
+# The criteria and the verdict follow the same rules as the other files.
+judge() { "$PROGRAM" --meter meter.csv --reference reference.csv --zones zones.json "$@"; }
+echo '{"criteria": [{"name": "In A", "zone": "A", "percent": 95}]}' > criteria.json
+cat criteria.json | judge --criteria /dev/stdin -o chart.svg --verdict /dev/stdout | cat > piped
+expect_text piped 'In A,,1,1,0,100.0%,pass'
+ln -s criteria.json link.json
+expect_exit 2 judge --criteria criteria.json --verdict link.json
+expect_text err 'would overwrite criteria.json'
+expect_exit 2 judge --criteria criteria.json --verdict /dev/stdout
+expect_text err 'would overwrite standard output'
+
 # Outputs can share a device, as they do a terminal.
 "$PROGRAM" --meter meter.csv --reference reference.csv --zones zones.json \
   --pairs /dev/null > /dev/null
