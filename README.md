@@ -1,6 +1,6 @@
 # zonechart
 
-Pairs a test meter's bench readings with reference values, and draws them over the error zones that your lab defines. The SVG has the zoned scatter, a count table, and a panel of bias across the measuring range.
+Pairs a test meter's bench readings with reference values, and draws them over the error zones that your lab defines. The SVG has the zoned scatter, a count table, and a panel of bias across the measuring range. Given acceptance criteria, it also says whether the meter passes them.
 
     stet build -o tmp/zonechart
     tmp/zonechart --meter example/meter.csv --reference example/reference.csv \
@@ -11,17 +11,19 @@ The example's readings and zones are made up, and aren't a published error grid.
 | Option | |
 |-|-|
 | `--meter FILE`, `--reference FILE`, `--zones FILE` | The inputs, which are all required |
+| `--criteria FILE` | The acceptance criteria to judge the meter against |
 | `--window TIME` | The most time between the two readings of a pair, such as `90s`. The default is `5m` |
 | `--title TEXT` | The chart's heading |
 | `-o`, `--out FILE` | Saves the SVG, which is otherwise printed |
 | `--pairs FILE` | Saves a CSV list of every pair and unpaired reading, with their lines in the logs |
+| `--verdict FILE` | Saves the rows of the verdict as CSV. It needs `--criteria` |
 
 The two logs have to be separate files, though their contents may be the same.
 
-It exits with 1 for a mistake in an input, 2 for a wrong option, a file that can't be read or one file given as both logs, and 3 if an output can't be written.
+It exits with 1 for a mistake in an input, 2 for a wrong option, a file that can't be read or one file given as both logs, and 3 if an output can't be written. Otherwise it exits with 0, unless there are criteria and the verdict is Fail (4) or Undecided (5). Every output is written whatever the verdict.
 
 ## The logs
-Each is CSV in UTF-8, with these three columns in any order. Other columns are ignored.
+Each is CSV in UTF-8, with these three columns in any order. Other columns are ignored, unless the criteria name one.
 
     solution,time,value
     G085,2027-01-05 09:30:10,91.5
@@ -43,7 +45,52 @@ List them from the least serious to the most. A corner is `[reference, meter]`, 
 
 Polygons may be concave, and may share edges and corners, but may not overlap or touch themselves. The check is exact, so if a corner that's meant to lie on a slanted edge had to be rounded, give that corner to both polygons.
 
-Numbers in all three files can have up to 9 decimal places, and go up to a billion. Any other is refused, and never rounded.
+Numbers in all of the inputs can have up to 9 decimal places, and go up to a billion. Any other is refused, and never rounded.
+
+## The criteria
+The example's meter log has a column for the strip lot, and example/criteria.json judges each lot. Its criteria are made up too.
+
+    {"by": "lot", "criteria": [
+      {"name": "Low range", "zone": "A", "percent": 80, "from": 0, "below": 100, "min_pairs": 10},
+      {"name": "High range", "zone": "A", "percent": 85, "from": 100, "min_pairs": 20},
+      {"name": "No large errors", "zone": "C", "percent": 99}
+    ]}
+
+- A criterion asks that at least `percent` percent of the pairs be in `zone` or a less serious one. It needs those two, and a `name` of its own. The rest is optional.
+- `from` and `below` limit it to the pairs whose reference value is at least `from` and less than `below`. A pair whose reference is high or low is covered only by criteria with neither.
+- `min_pairs` is the fewest plotted pairs that a row can be judged on. The default is 1.
+- `by` names a column of the meter's log, which may be `solution`, and can't have a blank cell. Each criterion gets a row for all pairs, and then one for each group in that column, in order of first appearance, even if it has no pair.
+
+This exits with 4, and puts the verdict beside the chart's heading and these rows below the bias panel:
+
+    tmp/zonechart --meter example/meter.csv --reference example/reference.csv \
+      --zones example/zones.json --criteria example/criteria.json \
+      --out tmp/chart.svg --verdict /dev/stdout
+
+    criterion,group,plotted,within,high_or_low,share,result
+    Low range,,32,26,0,81.3%,pass
+    Low range,L1,11,10,0,90.9%,pass
+    Low range,L2,11,9,0,81.8%,pass
+    Low range,L3,10,7,0,70.0%,fail
+    High range,,90,84,3,93.3%,pass
+    High range,L1,31,29,0,93.5%,pass
+    High range,L2,28,27,2,96.4%,pass
+    High range,L3,31,28,1,90.3%,pass
+    No large errors,,122,121,3,99.2%,undecided
+    No large errors,L1,42,42,0,100.0%,pass
+    No large errors,L2,39,39,2,100.0%,undecided
+    No large errors,L3,41,40,1,97.6%,fail
+
+`share` is `within` over `plotted`, but a result takes in the pairs with a high or low reading too. It's the first of these that applies, with nothing rounded:
+
+| Result | |
+|-|-|
+| `too few` | Fewer than `min_pairs` pairs are plotted |
+| `pass` | The percentage is met even if no high or low pair is within |
+| `fail` | It's missed even if they all are |
+| `undecided` | It depends on them, as L2's "No large errors" does on a HI and on the LO at 233.9 |
+
+The verdict is Fail if any row fails, Pass if every row passes, and otherwise Undecided.
 
 ## What's proved, and what's tested
 The proofs start once the logs' rows and the zones' JSON have been read, and stop before anything becomes SVG or CSV. They hold for every input, in any run that finishes.

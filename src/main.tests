@@ -535,6 +535,7 @@ test "the verdict is saved after the list and before the chart" with scenarios {
 const example_meter: [u8] = embed "../example/meter.csv"
 const example_reference: [u8] = embed "../example/reference.csv"
 const example_zones: [u8] = embed "../example/zones.json"
+const example_criteria: [u8] = embed "../example/criteria.json"
 
 test "the example in the README draws a chart" with scenarios {
   with_tool(() => {
@@ -542,6 +543,32 @@ test "the example in the README draws a chart" with scenarios {
     write_file("r.csv", example_reference)
     write_file("z.json", example_zones)
     expect dots_with("") == 122
+  })
+}
+
+test "the example's criteria give the rows in the README" with scenarios {
+  with_tool(() => {
+    write_file("m.csv", example_meter)
+    write_file("r.csv", example_reference)
+    write_file("z.json", example_zones)
+    write_file("c.json", example_criteria)
+    expect run_command("{inputs} --criteria c.json --verdict v.csv").exit_code == 4
+    expect read_file("v.csv") == """
+      criterion,group,plotted,within,high_or_low,share,result
+      Low range,,32,26,0,81.3%,pass
+      Low range,L1,11,10,0,90.9%,pass
+      Low range,L2,11,9,0,81.8%,pass
+      Low range,L3,10,7,0,70.0%,fail
+      High range,,90,84,3,93.3%,pass
+      High range,L1,31,29,0,93.5%,pass
+      High range,L2,28,27,2,96.4%,pass
+      High range,L3,31,28,1,90.3%,pass
+      No large errors,,122,121,3,99.2%,undecided
+      No large errors,L1,42,42,0,100.0%,pass
+      No large errors,L2,39,39,2,100.0%,undecided
+      No large errors,L3,41,40,1,97.6%,fail
+
+      """
   })
 }
 
