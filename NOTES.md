@@ -42,7 +42,7 @@
 - A band's percentage is its mean bias over its mean reference value, and its SD is the sample standard deviation.
 - A zone's name is left off a polygon that it doesn't fit in. The count table is the key to the colors.
 - Logs that make no pairs still give a chart, with a warning on standard error.
-- In the criteria, a `null` or a blank `by` is a mistake. `min_pairs` is judged by its value, so 20.0 is a whole number.
+- In the criteria, a `null`, a number in quotes or a blank `by` is a mistake. `min_pairs` is judged by its value, so 20.0 is a whole number.
 - `by` may be in any case and have spaces around it, and may name `time` or `value` too. The reference's log needn't have that column.
 - A reading with no partner is in no row of the verdict, even if it's high or low.
 - The criteria are read after the zones and before the logs, and mistakes are reported in that order.

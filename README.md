@@ -93,7 +93,7 @@ This exits with 4, and puts the verdict beside the chart's heading and these row
 The verdict is Fail if any row fails, Pass if every row passes, and otherwise Undecided.
 
 ## What's proved, and what's tested
-The proofs start once the logs' rows and the zones' JSON have been read, and stop before anything becomes SVG or CSV. They hold for every input, in any run that finishes.
+The proofs start once the logs' rows and the JSON files have been read, and stop before anything becomes SVG or CSV. They hold for every input, in any run that finishes.
 
 **Inputs**
 - The results come from just the readings and zones that were read, with each log in its own role, and the window that was given.
@@ -115,20 +115,27 @@ The proofs start once the logs' rows and the zones' JSON have been read, and sto
 - The axis chosen for the bias bands reaches zero and every plotted pair's reference value, and depends on those values alone. If they're all zero, or there are none, it's the scatter's. That it stops at the next tick, and that the panel is drawn on it, is only tested.
 - Each plotted pair is in just one bias band, the one for its reference value. The mean that a band's line is drawn from is that of meter minus reference, to 9 decimal places.
 
+**The verdict**
+- The criteria are those of the file, in its order, and there's at least one. They're applied to the chart's own pairs and zones, which follow the rules above whatever the criteria and groups are. That `by` doesn't change how the readings are read is only tested.
+- Each criterion has a row for all pairs, first, and just one for each group. A row's three counts are those of the pairs that it covers, and the groups' counts add up to those for all pairs. That the groups are in order of first appearance, with no other rows among them, is only tested.
+- A row has too few just if it has fewer than `min_pairs` plotted pairs. Any other passes just if its percentage would be met, unrounded, however its high or low pairs turned out, and fails just if it couldn't be.
+- The verdict is Pass just if every row passes, and Fail just if one fails. The exit code that's chosen for it is 0, 4 or 5, as above.
+
 **Outputs**
-- No chart or list is written until all three inputs have been accepted, and the check that no output is an input has passed.
-- Nor is either written until the system has said that the two logs aren't the same file.
-- The command only succeeds if writing the chart did, and writing the list too if it was asked for.
+- No chart, list or verdict is written until all of the inputs have been accepted, and the check that no output is an input has passed.
+- Nor is any written until the system has said that the two logs aren't the same file.
+- The command only succeeds, or exits by its verdict, if the chart was written, and the list and the verdict's rows too if they were asked for.
 
 These are only tested:
 - Reading the files and the options.
-- The check that no output is an input or the other output. test/outputs.py tries it with links and redirections.
-- That one file as both logs is found however it's reached, and is reported first. The same script tries those ways.
+- The check that no output is an input or another output. test/outputs.py and test/run.sh try it with links and redirections.
+- That one file as both logs is found however it's reached, and is reported first. The same scripts try those ways.
 - The rest of the overlap check, including which way an outline runs. It's compared with a model that works another way, on shapes from the smallest scale to the largest.
 - The drawing, the wording of the table's rows, the shares, and the printed figures for bias. test/chart.py reads random charts by their own axes and key, and compares the marks, colors and figures with exact fractions.
 - Writing the rows of `--pairs` as CSV, which is read back for generated logs.
+- Writing the verdict as CSV and on the chart. test/verdict.py compares both, and the exit code, with a plain model, on random studies and on one with 100,000 readings in 5,000 lots.
 - Large inputs. test/large.py checks the built program's zones and counts for 100,000 pairs against exact fractions.
 
 The longer lemmas are in src/proofs/, and `stet prove --list-claims` lists what's claimed.
 
-A million pairs take a few seconds and about 500 MB, over zones like the example's. Each pair takes longer as the zones get more corners. The time to check the zones grows with the square of their corners, and is about 2 seconds for 20,000.
+A million pairs take a few seconds and about 500 MB, over zones like the example's. Each pair takes longer as the zones get more corners. The time to check the zones grows with the square of their corners, and is about 2 seconds for 20,000. A few criteria and lots add little to that, but each row of the verdict adds about 1 KB to the chart, and a million rows take about 10 seconds and 3 GB.

@@ -55,7 +55,19 @@ pub fn CriteriaError.message(self) -> Text {
   }
 }
 
+spec fn is_as_written(criterion: Criterion, entry: Entry, grid: Grid) -> Bool {
+  criterion.name == entry.name
+    and criterion.zone < grid.zones.size
+    and unicode.trim(grid.zones[criterion.zone].name) == unicode.trim(entry.zone)
+    and criterion.percent == entry.percent
+    and criterion.from == entry.from
+    and criterion.below == entry.below
+    and criterion.min_pairs * 1_000_000_000 == entry.min_pairs.units
+}
+
 fn build_criterion(entry: Entry, grid: Grid) -> Criterion {
+  claim if succeeds { is_as_written(result, entry, grid) }
+
   zone = grid.zones.find_where(zone => unicode.trim(zone.name) == unicode.trim(entry.zone))
     else fail CriteriaError.unknown_zone(entry.name, entry.zone)
   if (entry.from, entry.below) is (some(from), some(below)) and from >= below {
@@ -91,6 +103,17 @@ fn decode(text: Str) -> CriteriaFile {
 }
 
 pub fn parse(text: Str, grid: Grid) -> Criteria {
+  // The criteria are the file's, in its order. There's always one, so no Pass rests on nothing.
+  claim if succeeds {
+    decode(text) returns written
+      and result.by == written.by
+      and result.list.size == written.criteria.size
+      and result.list.size > 0
+      and every at, criterion in result.list {
+        is_as_written(criterion, written.criteria[at], grid)
+      }
+  }
+
   file = decode(text)
   var names = Set<Text>()
   for entry in file.criteria {

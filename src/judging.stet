@@ -1,5 +1,7 @@
 // Judges a study against the criteria. It only reads the study, so it can't change a pair or a
 // zone.
+part proofs/judging
+
 import ./criteria { Criterion }
 import ./logs { Value }
 import ./study { Comparison, Study }
@@ -28,6 +30,27 @@ pub data Section { criterion: Criterion, rows: List<Row> }
 
 pub data Judgment { sections: List<Section> }
 
+spec fn is_covered(study: Study, criterion: Criterion, comparison: Comparison) -> Bool {
+  (criterion.from is none and criterion.below is none)
+    or (study.reference.get(comparison.pair.reference) is some(reading)
+      and reading.value is :number(x)
+      and (if criterion.from is some(from) { from <= x })
+      and (if criterion.below is some(below) { x < below }))
+}
+
+spec fn is_within(criterion: Criterion, comparison: Comparison) -> Bool {
+  comparison.outcome is :plotted(_, some(zone)) and zone <= criterion.zone
+}
+
+spec fn is_tally_of(study: Study, criterion: Criterion, pairs: [Comparison], tally: Tally) -> Bool {
+  tally.plotted
+      == pairs.count(pair => is_covered(study, criterion, pair) and pair.outcome != :high_or_low)
+    and tally.within
+      == pairs.count(pair => is_covered(study, criterion, pair) and is_within(criterion, pair))
+    and tally.high_or_low
+      == pairs.count(pair => is_covered(study, criterion, pair) and pair.outcome == :high_or_low)
+}
+
 fn covers(criterion: Criterion, reference: Value) -> Bool {
   :number(x) = reference else return criterion.from is none and criterion.below is none
   if criterion.from is some(from) and x < from { return false }
@@ -36,6 +59,9 @@ fn covers(criterion: Criterion, reference: Value) -> Bool {
 }
 
 fn count_pairs(study: Study, criterion: Criterion, pairs: [Comparison]) -> Tally {
+  proved require every pair in pairs { study.comparisons.has(pair) }
+  claim is_tally_of(study, criterion, pairs, result)
+
   var tally = Tally {}
   for comparison in pairs {
     match comparison.outcome {
@@ -52,7 +78,27 @@ fn count_pairs(study: Study, criterion: Criterion, pairs: [Comparison]) -> Tally
   tally
 }
 
+// Whether the percentage is met if this many of the high or low pairs turn out to be within.
+spec fn is_met(criterion: Criterion, tally: Tally, more_within: Int) -> Bool {
+  100 * (tally.within + more_within) * 1_000_000_000
+    >= criterion.percent.units * (tally.plotted + tally.high_or_low)
+}
+
+spec fn is_finding_of(criterion: Criterion, tally: Tally, finding: Finding) -> Bool {
+  has_enough = tally.plotted >= criterion.min_pairs
+  match finding {
+    :too_few => not has_enough
+    :passed => has_enough and every more in 0..=tally.high_or_low { is_met(criterion, tally, more) }
+    :failed => has_enough
+      and every more in 0..=tally.high_or_low { not is_met(criterion, tally, more) }
+    :undecided =>
+      has_enough and not is_met(criterion, tally, 0) and is_met(criterion, tally, tally.high_or_low)
+  }
+}
+
 fn decide(criterion: Criterion, tally: Tally) -> Finding {
+  claim is_finding_of(criterion, tally, result)
+
   // Both sides are in billionths of a percent of a pair, so nothing is rounded.
   whole_pair: i128 = 100_000_000_000
   needed = i128(criterion.percent.units) * (tally.plotted + tally.high_or_low)
@@ -62,13 +108,30 @@ fn decide(criterion: Criterion, tally: Tally) -> Finding {
   :undecided
 }
 
+spec fn is_row_for(study: Study, criterion: Criterion, pairs: [Comparison], row: Row) -> Bool {
+  is_tally_of(study, criterion, pairs, row.tally)
+    and is_finding_of(criterion, row.tally, row.finding)
+}
+
 fn judge_row(study: Study, criterion: Criterion, take group: Text?, pairs: [Comparison]) -> Row {
+  proved require every pair in pairs { study.comparisons.has(pair) }
+  claim result.group == old group and is_row_for(study, criterion, pairs, result)
+
   tally = count_pairs(study, criterion, pairs)
   Row { group, tally, finding: decide(criterion, tally) }
 }
 
+spec fn pairs_in(pairs: [Comparison], groups: [Text], group: Text) -> [Comparison] {
+  pairs.filter(
+    comparison => comparison.pair.meter < groups.size and groups[comparison.pair.meter] == group
+  )
+}
+
 // Every group is there, in order of first appearance, even if it has no pair.
 fn pairs_by_group(study: Study, groups: [Text]) -> Map<Text, List<Comparison>> {
+  claim every group: Text { result.has(group) == groups.has(group) }
+  claim every group, pairs in result { pairs == pairs_in(study.comparisons, groups, group) }
+
   var members = Map<Text, List<Comparison>>()
   if groups.is_empty() { return members }
   for group in groups { members[group] = [] }
@@ -76,21 +139,79 @@ fn pairs_by_group(study: Study, groups: [Text]) -> Map<Text, List<Comparison>> {
   members
 }
 
-// `groups` has the group of each of the meter's readings, or is empty if there are no groups.
-pub fn judge(study: Study, criteria: [Criterion], groups: [Text]) -> Judgment {
-  require groups.is_empty() or groups.size == study.meter.size
+spec fn adds_up(rows: [Row]) -> Bool {
+  rows.size > 0
+    and rows[1..].sum(row => row.tally.plotted) == rows[0].tally.plotted
+    and rows[1..].sum(row => row.tally.within) == rows[0].tally.within
+    and rows[1..].sum(row => row.tally.high_or_low) == rows[0].tally.high_or_low
+}
 
-  members = pairs_by_group(study, groups)
-  Judgment {
-    sections: criteria.map(criterion => Section {
-      criterion,
-      rows: [judge_row(study, criterion, none, study.comparisons)]
-        + members.map((group, pairs) => judge_row(study, criterion, group, pairs)),
-    }),
+spec fn is_row_of(study: Study, criterion: Criterion, groups: [Text], row: Row) -> Bool {
+  match row.group {
+    some(group) => is_row_for(study, criterion, pairs_in(study.comparisons, groups, group), row)
+    none => is_row_for(study, criterion, study.comparisons, row)
   }
 }
 
+// The first row is for all pairs, each group has just one row, and every row is right.
+spec fn is_section_of(study: Study, groups: [Text], section: Section) -> Bool {
+  section.rows.size > 0
+    and section.rows[0].group is none
+    and section.rows.all_distinct(row => row.group)
+    and (every group in groups { section.rows.any(row => row.group == group) })
+    and every row in section.rows { is_row_of(study, section.criterion, groups, row) }
+}
+
+fn judge_section(
+  study: Study,
+  criterion: Criterion,
+  members: Map<Text, List<Comparison>>,
+) -> Section {
+  proved require every _, pairs in members {
+    every pair in pairs { study.comparisons.has(pair) }
+  }
+
+  claim result.criterion == criterion and result.rows.size == members.size + 1
+  claim result.rows[0].group is none
+    and is_row_for(study, criterion, study.comparisons, result.rows[0])
+  claim every at in 1..result.rows.size {
+    result.rows[at].group == members.key_at(at - 1)
+      and is_row_for(study, criterion, members.value_at(at - 1), result.rows[at])
+  }
+
+  claim every group, _ in members { result.rows.any(row => row.group == group) }
+
+  var rows: List<Row> = [judge_row(study, criterion, none, study.comparisons)]
+  for group, pairs in members { rows.push(judge_row(study, criterion, group, pairs)) }
+  Section { criterion, rows }
+}
+
+// `groups` has the group of each of the meter's readings, or is empty if there are no groups.
+pub fn judge(study: Study, criteria: [Criterion], groups: [Text]) -> Judgment {
+  require groups.is_empty() or groups.size == study.meter.size
+  claim result.sections.map(section => section.criterion) == criteria
+  claim every section in result.sections { is_section_of(study, groups, section) }
+  claim groups.is_empty() or every section in result.sections { adds_up(section.rows) }
+
+  members = pairs_by_group(study, groups)
+  sections = criteria.map(criterion => judge_section(study, criterion, members))
+  prove every section in sections { is_section_of(study, groups, section) }
+  prove every section in sections { groups.is_empty() or adds_up(section.rows) } by {
+    groups_add_up(study, groups, section)
+  }
+
+  Judgment { sections }
+}
+
 pub fn Judgment.verdict(self) -> Verdict {
+  claim (result == :passed) == every section in @sections {
+    every row in section.rows { row.finding == :passed }
+  }
+
+  claim (result == :failed) == any section in @sections {
+    any row in section.rows { row.finding == :failed }
+  }
+
   if @sections.any(section => section.rows.any(row => row.finding == :failed)) { return :failed }
   if @sections.all(section => section.rows.all(row => row.finding == :passed)) { return :passed }
   :undecided

@@ -98,6 +98,17 @@ fn read_study(options: Options) -> Results {
       and read_log(options.reference) returned LogFile { readings: result.study.reference, .. }
   }
 
+  // That study is judged by the criteria that were read, in the groups of the meter's log.
+  claim if succeeds { (result.judgment is none) == (options.criteria is none) }
+  claim if succeeds and (options.criteria, result.judgment) is (some(file), some(found)) {
+    last read_criteria(file, result.study.grid) returned given
+      and any read_log(log, by) returned read {
+        log == options.meter
+          and by == given.by
+          and judging.judge(result.study, given.list, read.groups) returned found
+      }
+  }
+
   grid = read_grid(options.zones)
   acceptance = options.criteria.map(file => read_criteria(file, grid))
   meter = read_log(options.meter, acceptance?.by)
@@ -180,6 +191,13 @@ fn run(options: Options) -> u8 {
   claim if succeeds { write never failed and write(file: options.out) returned _ }
   claim if succeeds and options.pairs is not none { write(file: options.pairs) returned _ }
   claim if succeeds and options.verdict is not none { write(file: options.verdict) returned _ }
+
+  // With criteria, the exit code is the verdict's.
+  claim if succeeds and options.criteria is not none {
+    last read_study(options) returned results
+      and results.judgment is some(judged)
+      and (judged.verdict(), result) is (:passed, 0) | (:failed, 4) | (:undecided, 5)
+  }
 
   refuse_one_file_as_both_logs(options)
   Results { study, judgment } = read_study(options)
