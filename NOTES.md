@@ -1,12 +1,12 @@
 # Notes
 
 ## Open questions about the spec
-- **Should a pair that no criterion covers hold back a Pass?** Today it doesn't. A pair whose reference is high or low is covered only by criteria with neither bound, so with just "below 100" and "from 100", a meter's 50 against a reference's HI is in no row. A criterion with no bounds catches it.
+None.
 
 ## Rules that must always hold
 1. No reading is used in more than one pair.
 2. A pair's two readings are of the same solution, and no further apart in time than the window.
-3. A pair's zone is decided from its exact values, and a point on a border takes the more serious zone.
+3. A pair's zone is decided from its exact values, and a point on a border takes the more serious zone. Converting a log rounds nothing.
 4. A reading that's only high or low is counted separately, and never given a value.
 5. No chart is drawn over zones that overlap.
 6. No reading goes missing: each is counted once, whether it's in a zone, in none, high or low, or unpaired.
@@ -17,6 +17,8 @@
 11. The verdict is Pass only if every row passes.
 12. For each criterion, the groups' counts add up to those for all pairs.
 13. Criteria and groups never change which readings pair, or any pair's zone.
+14. Units never change which readings pair.
+15. Unit options that name the zones' own unit change no output.
 
 ## Other rules that a user would notice
 - The window is 5 minutes, unless `--window` changes it.
@@ -32,7 +34,11 @@
 - Times without offsets are compared as written, with no allowance for a change of the clocks.
 - Rows that repeat are replicates, and each needs its own partner.
 - Negative values are accepted, since an instrument can report one for a blank solution.
-- Units are never converted or checked. The zones' unit only labels the axes.
+- Without `--meter-unit` or `--reference-unit`, the zones' unit may be anything, and is only a label. The axes always show it as written.
+- An option's unit can't have spaces around it, though the zones' can.
+- A converted value's bias band, and the criteria that cover it, go by its exact value too.
+- Once either log is converted, the limit of a billion in either unit holds for both logs, and for readings with no partner. The number in `>600` or `<20` isn't a value, so it has no limit.
+- A message about a mistake gives numbers in their own file's unit.
 - A high or low reading is counted as that, whether or not it has a partner.
 - Shares are of the plotted pairs. One that would round to 0% or 100% without being so shows as <0.1% or >99.9%.
 - Both axes of the scatter have the same range, which reaches every zone and every mark.
