@@ -58,6 +58,7 @@ The example's meter log has a column for the strip lot, and example/criteria.jso
 
 - A criterion asks that at least `percent` percent of the pairs be in `zone` or a less serious one. It needs those two, and a `name` of its own. The rest is optional.
 - `from` and `below` limit it to the pairs whose reference value is at least `from` and less than `below`. A pair whose reference is high or low is covered only by criteria with neither.
+- A pair that no criterion covers doesn't hold back a Pass. A criterion with no bounds covers every pair.
 - `min_pairs` is the fewest plotted pairs that a row can be judged on. The default is 1.
 - `by` names a column of the meter's log, which may be `solution`, and can't have a blank cell. Each criterion gets a row for all pairs, and then one for each group in that column, in order of first appearance, even if it has no pair.
 

@@ -76,3 +76,13 @@ test "groups come in order of first appearance, and add up to all pairs" (
     }
   }
 }
+
+test "a pair that no criterion covers doesn't hold back a Pass" {
+  found = study_of("50,50 100,100 HI,50")
+  ranges: List<Criterion> = [
+    Criterion { ..in_good, below: 100 },
+    Criterion { ..in_good, from: 100 },
+  ]
+  expect judge(found, ranges, []).verdict() == :passed
+  expect judge(found, ranges + [in_good], []).verdict() == :undecided
+}
