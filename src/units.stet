@@ -1,0 +1,58 @@
+// The units that a log can be converted between.
+//
+// Dividing by 18 would have to round. So when a log is converted, every input is multiplied up to
+// mg/dL, and only the figures that the chart prints are divided back into the zones' unit.
+import unicode
+import ./amounts { Amount, Number }
+
+pub const mg_dl_per_mmol_l = 18
+
+// What an input's numbers are multiplied by, so that they can be compared with the others'.
+pub type Scale = Int where 1 <= it <= mg_dl_per_mmol_l
+
+pub table Unit | symbol: Str | in_mg_dl: Scale {
+  mg_dl        | "mg/dL"     | 1
+  mmol_l       | "mmol/L"    | mg_dl_per_mmol_l
+}
+
+pub Unit is Shown {
+  fn text(self) -> Text { @symbol }
+}
+
+pub Unit is FromText {
+  misfit = "must be mg/dL or mmol/L"
+
+  fn read(text: Str) -> Unit? {
+    Unit.all.first_where(unit => unit.symbol.equals_no_case_ascii(text))
+  }
+}
+
+// A log that has no unit here is in the zones'.
+pub data LogUnits { meter: Unit? = none, reference: Unit? = none }
+
+pub data Scales { zones: Scale = 1, meter: Scale = 1, reference: Scale = 1 }
+
+// Returns none if a log has a unit, and the zones' is neither of the two.
+pub fn scales_for(zones_unit: Str, logs: LogUnits) -> Scales? {
+  if logs == LogUnits {} { return Scales {} }
+  zones = try Unit.read(unicode.trim(zones_unit))
+  (meter, reference) = (logs.meter else zones, logs.reference else zones)
+  if meter == zones and reference == zones { return Scales {} }
+  Scales { zones: zones.in_mg_dl, meter: meter.in_mg_dl, reference: reference.in_mg_dl }
+}
+
+// Whether the number is still an Amount once it's scaled.
+pub fn fits(amount: Amount, scale: Scale) -> Bool {
+  i128(amount.units.abs()) * scale <= 1_000_000_000_000_000_000
+}
+
+// What a message says of a number that doesn't fit. Only one in mmol/L is ever made larger.
+pub fn too_large_text(amount: Amount) -> Text {
+  "{amounts.text(amount)} mmol/L is beyond a billion in mg/dL"
+}
+
+pub fn scaled(amount: Amount, scale: Scale) -> Amount {
+  require fits(amount, scale)
+
+  Number.units(amount.units * scale)
+}
