@@ -2,13 +2,15 @@
 import json { Json }
 import unicode
 import ./amounts { Amount, Number }
+import ./units
 import ./zones { Grid, Name }
 
 pub type Percent = Number where 0 <= it <= 100
 pub type PairCount = Int where it >= 1
 
 // Of the pairs whose reference value is at least `from` and less than `below`, `percent` percent
-// have to be in `zone` or a less serious one. The zone is a position in the grid.
+// have to be in `zone` or a less serious one. The zone is a position in the grid, and the bounds
+// are in the zones' unit, unscaled.
 pub data Criterion {
   name: Text,
   zone: Size,
@@ -45,6 +47,7 @@ pub type CriteriaError =
   | repeated_name(Text)
   | unknown_zone(criterion: Text, zone: Text)
   | empty_range(criterion: Text)
+  | too_large_to_convert(criterion: Text, bound: Amount)
 
 pub fn CriteriaError.message(self) -> Text {
   match self {
@@ -52,6 +55,8 @@ pub fn CriteriaError.message(self) -> Text {
     :repeated_name(name) => "two criteria are named {name}"
     :unknown_zone(criterion, zone) => "criterion {criterion}: there's no zone named {zone}"
     :empty_range(criterion) => "criterion {criterion}: \"from\" must be less than \"below\""
+    :too_large_to_convert(criterion, bound) =>
+      "criterion {criterion}: {units.too_large_text(bound)}"
   }
 }
 
@@ -72,6 +77,12 @@ fn build_criterion(entry: Entry, grid: Grid) -> Criterion {
     else fail CriteriaError.unknown_zone(entry.name, entry.zone)
   if (entry.from, entry.below) is (some(from), some(below)) and from >= below {
     fail CriteriaError.empty_range(entry.name)
+  }
+
+  for given in [entry.from, entry.below] {
+    if given is some(bound) and not units.fits(bound, grid.scales.zones) {
+      fail CriteriaError.too_large_to_convert(entry.name, bound)
+    }
   }
 
   Criterion {

@@ -92,3 +92,14 @@ test "a damaged file is read or refused, with no panic" (position: u16, new_byte
   bytes[Int(position) % bytes.size] = new_byte
   _ = complaint(bytes.utf8_lossy())
 }
+
+test "a bound that's beyond a billion in mg/dL is refused only if a log is converted" {
+  text = each(two_criteria.replace("-5", "-6e7"), two_criteria.replace("100", "6e7"))
+  (unit, meter) = (each(units.Unit.all), each(units.Unit.all))
+  grid = zones.parse(three_zones.replace("mg/dL", unit.symbol), units.LogUnits { meter })
+  if (unit, meter) is (:mmol_l, :mg_dl) {
+    expect parse(text, grid) fails CriteriaError.too_large_to_convert("First", _)
+  } else {
+    expect parse(text, grid) == parsed(text)
+  }
+}

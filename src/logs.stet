@@ -4,6 +4,7 @@ import decimal
 import unicode
 import zone
 import ./amounts { Amount }
+import ./units { Scale }
 
 // What an instrument showed. :high and :low have no number, so nothing can use one.
 pub type Value = number(Amount) | high | low
@@ -27,6 +28,7 @@ pub type Problem =
   | bad_time(Text)
   | bad_value(Text)
   | number_does_not_fit(Text)
+  | too_large_to_convert(Amount)
 
 pub fn LogError.message(self) -> Text {
   reason = match @problem {
@@ -37,6 +39,7 @@ pub fn LogError.message(self) -> Text {
     :bad_time(cell) => "\"{cell}\" isn't a date and time, such as 2027-01-07 09:30:00"
     :bad_value(cell) => "\"{cell}\" isn't a number, HI or LO"
     :number_does_not_fit(cell) => "{cell} has more than 9 decimal places, or is beyond a billion"
+    :too_large_to_convert(amount) => units.too_large_text(amount)
   }
 
   "line {@line}: {reason}"
@@ -51,12 +54,14 @@ pub fn Value.text(self) -> Text {
 }
 
 // The number in ">600" or "<20" is where the instrument's range ends, and not what it measured.
-fn parse_value(cell: Str) -> Value {
+fn parse_value(cell: Str, scale: Scale) -> Value {
   word = cell.lower_ascii()
   if word is "hi" | "high" or is_bound(cell, ">") { return :high }
   if word is "lo" | "low" or is_bound(cell, "<") { return :low }
   if not is_number(cell) { fail Problem.bad_value(cell) }
-  :number(amounts.parse(cell) else fail Problem.number_does_not_fit(cell))
+  amount = amounts.parse(cell) else fail Problem.number_does_not_fit(cell)
+  if not units.fits(amount, scale) { fail Problem.too_large_to_convert(amount) }
+  :number(amount)
 }
 
 fn is_number(text: Str) -> Bool { decimal.split(text) is not none }
@@ -102,12 +107,12 @@ fn parse_name(row: [Text], columns: Columns, at: Size) -> Text {
   name
 }
 
-fn parse_row(line: Size, row: [Text], columns: Columns) -> Reading {
+fn parse_row(line: Size, row: [Text], columns: Columns, scale: Scale) -> Reading {
   if row.size != columns.names.size { fail Problem.not_csv(:wrong_cell_count) }
   solution = parse_name(row, columns, columns.solution)
   time_cell = unicode.trim(row[columns.time])
   time = parse_time(time_cell) else fail Problem.bad_time(time_cell)
-  Reading { line, solution, time, value: parse_value(unicode.trim(row[columns.value])) }
+  Reading { line, solution, time, value: parse_value(unicode.trim(row[columns.value]), scale) }
 }
 
 // Skips blank rows, which a spreadsheet exports as ",,". Returns false at the end of the log.
@@ -120,8 +125,8 @@ fn next_filled_row(edit rows: csv.Reader) -> Bool {
 }
 
 // Returns the readings in the order of the file. One bad row fails the whole log, since leaving it
-// out would change the results.
-pub fn parse(text: Str, by: Str? = none) -> LogFile {
+// out would change the results. The values stay in the log's own unit, but have to fit `scale`.
+pub fn parse(text: Str, by: Str? = none, scale: Scale = 1) -> LogFile {
   var log = LogFile {}, line: Size = 1
   {
     var rows = csv.reader(text, ',')
@@ -130,7 +135,7 @@ pub fn parse(text: Str, by: Str? = none) -> LogFile {
     columns = parse_header(rows.row, by)
     while next_filled_row(edit rows) {
       line = rows.line
-      log.readings.push(parse_row(line, rows.row, columns))
+      log.readings.push(parse_row(line, rows.row, columns, scale))
       if columns.group is some(at) { log.groups.push(parse_name(rows.row, columns, at)) }
     }
   } catch failure {

@@ -188,3 +188,12 @@ test "a damaged log is read or refused, with no panic" (position: u16, new_byte:
   bytes[Int(position) % bytes.size] = new_byte
   _ = complaint(bytes.utf8_lossy())
 }
+
+test "a log that will be scaled keeps its values, unless one would be beyond a billion" {
+  text = "solution,time,value\nS1,2027-01-07 09:00,>60000000\nS1,2027-01-07 09:01,{each("", "-")}"
+  expect parse(text + "55555555.555555555", scale: 18) == parse(text + "55555555.555555555")
+  expect parse(text + "55555555.555555556", scale: 18) fails LogError {
+    line: 3,
+    problem: :too_large_to_convert(_),
+  }
+}

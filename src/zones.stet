@@ -5,11 +5,17 @@ import ./amounts { Amount }
 import ./geometry { Point }
 import ./overlaps { Overlap, stay_outside_each_other }
 import ./polygons { Flaw, Polygon, has_shape, is_covered, is_on_border }
+import ./units { LogUnits, Scale, Scales }
 
 pub data Zone { name: Text, meaning: Text, polygons: List<Polygon> }
 
-// The zones go from the least serious to the most, so a zone's position is its severity.
-pub type Grid { pub readonly unit: Text, pub readonly zones: List<Zone> }
+// The zones go from the least serious to the most, so a zone's position is its severity. Their
+// corners have been multiplied by `scales.zones`.
+pub type Grid {
+  pub readonly unit: Text,
+  pub readonly scales: Scales,
+  pub readonly zones: List<Zone>,
+}
   claim have_no_overlap(polygons_of(@zones))
   claim have_distinct_names(@zones)
 
@@ -44,7 +50,9 @@ pub data Place { zone: Text, number: Int }
 
 pub type GridError =
   | bad_json(Text)
+  | unknown_unit(Text)
   | repeated_name(Text)
+  | too_large_to_convert(Place, Amount)
   | bad_polygon(Place, Flaw)
   | overlap(Place, Place, Overlap)
 
@@ -53,36 +61,47 @@ fn Place.text(self) -> Text { "polygon {@number} of zone {@zone}" }
 pub fn GridError.message(self) -> Text {
   match self {
     :bad_json(reason) => reason
+    :unknown_unit(unit) => "the unit is \"{unit}\", but must be mg/dL or mmol/L if a log's is given"
     :repeated_name(name) => "two zones are named {name}"
+    :too_large_to_convert(place, amount) => "{place.text()}: {units.too_large_text(amount)}"
     :bad_polygon(place, flaw) => "{place.text()}: {flaw.message()}"
     :overlap(a, b, overlap) => "{a.text()} overlaps {b.text()}: {overlap.message()}"
   }
 }
 
-spec fn corners_of(outline: [(Amount, Amount)]) -> [Point] {
-  outline.map(((x, y)) => Point { x, y })
+spec fn corners_of(outline: [(Amount, Amount)], scale: Scale) -> [Point] {
+  outline.map(((x, y)) => Point { x: units.scaled(x, scale), y: units.scaled(y, scale) })
 }
 
-spec fn is_as_written(zone: Zone, entry: ZoneEntry) -> Bool {
+spec fn is_as_written(zone: Zone, entry: ZoneEntry, scale: Scale) -> Bool {
   zone.name == entry.name
     and zone.meaning == entry.meaning
     and zone.polygons.size == entry.polygons.size
-    and every at, polygon in zone.polygons { has_shape(polygon, corners_of(entry.polygons[at])) }
+    and every at, polygon in zone.polygons {
+      has_shape(polygon, corners_of(entry.polygons[at], scale))
+    }
 }
 
-fn build_zone(entry: ZoneEntry) -> Zone {
-  claim if succeeds { is_as_written(result, entry) }
+fn build_polygon(outline: [(Amount, Amount)], scale: Scale, place: Place) -> Polygon {
+  for (x, y) in outline {
+    if not units.fits(x, scale) { fail GridError.too_large_to_convert(place, x) }
+    if not units.fits(y, scale) { fail GridError.too_large_to_convert(place, y) }
+  }
+
+  corners = outline.map(((x, y)) => Point { x: units.scaled(x, scale), y: units.scaled(y, scale) })
+  Polygon.new(corners) catch flaw { fail GridError.bad_polygon(place, flaw) }
+}
+
+fn build_zone(entry: ZoneEntry, scale: Scale) -> Zone {
+  claim if succeeds { is_as_written(result, entry, scale) }
 
   var built = List<Polygon>()
   for at, outline in entry.polygons {
-    invariant built.size == at
-      and every done, polygon in built { has_shape(polygon, corners_of(entry.polygons[done])) }
-
-    polygon = Polygon.new(outline.map(((x, y)) => Point { x, y })) catch flaw {
-      fail GridError.bad_polygon(Place { zone: entry.name, number: at + 1 }, flaw)
+    invariant built.size == at and every done, polygon in built {
+      has_shape(polygon, corners_of(entry.polygons[done], scale))
     }
 
-    built.push(polygon)
+    built.push(build_polygon(outline, scale, Place { zone: entry.name, number: at + 1 }))
   }
 
   Zone { name: entry.name, meaning: entry.meaning, polygons: built }
@@ -119,30 +138,42 @@ fn decode(text: Str) -> GridFile {
   }
 }
 
-pub fn parse(text: Str) -> Grid {
-  // The zones are the file's, in its order, and each polygon has the shape of the corners there.
-  claim if succeeds {
-    decode(text) returns written
-      and result.unit == written.unit
-      and result.zones.size == written.zones.size
-      and every severity, zone in result.zones { is_as_written(zone, written.zones[severity]) }
-  }
-
-  file = decode(text)
+fn build_grid(file: GridFile, scales: Scales) -> Grid {
   var zones = List<Zone>()
   for severity, entry in file.zones {
     invariant zones.size == severity
-      and every done, zone in zones { is_as_written(zone, file.zones[done]) }
+      and every done, zone in zones { is_as_written(zone, file.zones[done], scales.zones) }
 
     if zones.any(zone => unicode.trim(zone.name) == unicode.trim(entry.name)) {
       fail GridError.repeated_name(entry.name)
     }
 
-    zones.push(build_zone(entry))
+    zones.push(build_zone(entry, scales.zones))
   }
 
   refuse_overlaps(zones)
-  Grid { unit: file.unit, zones }
+  Grid { unit: file.unit, scales, zones }
+}
+
+pub fn parse(text: Str, logs: LogUnits = LogUnits {}) -> Grid {
+  // The zones are the file's, in its order, and each polygon has the shape of the corners there.
+  claim if succeeds {
+    decode(text) returns written
+      and result.unit == written.unit
+      and result.scales == units.scales_for(written.unit, logs)
+      and result.zones.size == written.zones.size
+      and every severity, zone in result.zones {
+        is_as_written(zone, written.zones[severity], result.scales.zones)
+      }
+  }
+
+  file = decode(text)
+  scales = units.scales_for(file.unit, logs) else fail GridError.unknown_unit(file.unit)
+  build_grid(file, scales) catch error {
+    // A flaw or an overlap is found again unscaled, so that its message has the file's own numbers.
+    if scales.zones != 1 { _ = build_grid(file, Scales {}) }
+    fail error
+  }
 }
 
 spec fn is_in_zone(zone: Zone, point: Point) -> Bool {

@@ -5,8 +5,8 @@ fn zone_at(text: Str) -> Text {
   grid.zones[grid.classify(point(text)) else return "none"].name
 }
 
-fn complaint(text: Str) -> Text {
-  _ = parse(text) catch error { return error.message() }
+fn complaint(text: Str, logs: LogUnits = LogUnits {}) -> Text {
+  _ = parse(text, logs) catch error { return error.message() }
   "accepted"
 }
 
@@ -95,4 +95,30 @@ test "a damaged file is read or refused, with no panic" (position: u16, new_byte
   var bytes = copy three_zones.bytes
   bytes[Int(position) % bytes.size] = new_byte
   _ = complaint(bytes.utf8_lossy())
+}
+
+const molar_zones = three_zones.replace("mg/dL", "mmol/L")
+const meter_in_mg_dl = LogUnits { meter: :mg_dl }
+
+test "zones in mmol/L are held in mg/dL if a log is converted" {
+  grid = parse(molar_zones, meter_in_mg_dl)
+  expect grid.classify(point("3600,3600")) == 0
+  expect grid.classify(point("3600.000000001,3600")) is none
+}
+
+test "a corner that's beyond a billion in mg/dL is refused only if a log is converted" {
+  (corner, number) = each(("[0, 6e7]", "60000000"), ("[-6e7, 240]", "-60000000"))
+  text = molar_zones.replace("[0, 240]", corner)
+  expect complaint(text, meter_in_mg_dl)
+    == "polygon 1 of zone High: {number} mmol/L is beyond a billion in mg/dL"
+  expect complaint(text.replace("mmol/L", each("mmol/L", "mg/dL")), LogUnits { meter: :mmol_l })
+    == "accepted"
+}
+
+test "converting a log doesn't change the numbers in a message" {
+  text = molar_zones.replace(
+    "[200, 0], [200, 160]",
+    each("[200, 0], [200, 161]", "[200, 0], [9, -9], [9, 1]", "[200, 0], [100, 0]"),
+  )
+  expect complaint(text) != "accepted" and complaint(text, meter_in_mg_dl) == complaint(text)
 }
