@@ -1,4 +1,6 @@
 import ./samples { Sample, study_from, study_of }
+import ./shapes { molar_zones, three_zones }
+import ./units { LogUnits }
 
 const in_good = Criterion {
   name: "In Good",
@@ -85,4 +87,20 @@ test "a pair that no criterion covers doesn't hold back a Pass" {
   ]
   expect judge(found, ranges, []).verdict() == :passed
   expect judge(found, ranges + [in_good], []).verdict() == :undecided
+}
+
+test "bounds are in the zones' unit, and a converted reference is compared with them exactly" {
+  found = each(
+    study_of(
+      "1619.999999999,1 1620,90 3239.999999999,180 3240,1 1620,HI 3240,LO",
+      molar_zones,
+      LogUnits { reference: :mg_dl },
+    ),
+    study_of("89.9,1 90,1620 179.9,3240 180,1 90,HI 180,LO", molar_zones, LogUnits {
+      meter: :mg_dl,
+    }),
+    study_of("4.9,1 5,90 9.9,180 10,1 5,HI 10,LO", three_zones, LogUnits { reference: :mmol_l }),
+  )
+  judgment = judge(found, [Criterion { ..in_good, from: 90, below: 180 }], [])
+  expect judgment.sections[0].rows[0].tally == Tally { plotted: 2, within: 2, high_or_low: 1 }
 }

@@ -53,6 +53,10 @@ pub fn Value.text(self) -> Text {
   }
 }
 
+pub fn Value.scaled(self, scale: Scale) -> Value {
+  if self is :number(amount) { :number(units.scaled(amount, scale)) } else { self }
+}
+
 // The number in ">600" or "<20" is where the instrument's range ends, and not what it measured.
 fn parse_value(cell: Str, scale: Scale) -> Value {
   word = cell.lower_ascii()

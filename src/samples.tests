@@ -2,6 +2,7 @@
 import ./logs { Reading }
 import ./shapes { three_zones }
 import ./study { Study }
+import ./units { LogUnits }
 import ./zones
 
 fn log_of(values: [Str]) -> List<Reading> {
@@ -14,10 +15,10 @@ fn log_of(values: [Str]) -> List<Reading> {
 }
 
 // Each word is "reference,meter" for a solution of its own. A missing reading is left empty.
-pub fn study_of(words: Str, grid: Str = three_zones) -> Study {
+pub fn study_of(words: Str, grid: Str = three_zones, log_units: LogUnits = LogUnits {}) -> Study {
   reference = log_of(words.words().map(word => word.cut(',').0))
   meter = log_of(words.words().map(word => word.cut(',').1 else panic("{word} has no comma")))
-  Study.new(zones.parse(grid), meter, reference, 5m)
+  Study.new(zones.parse(grid, log_units), meter, reference, 5m)
 }
 
 // Any two of the numbers are in a zone, on a border or outside every zone of `three_zones`.

@@ -22,3 +22,5 @@ pub const three_zones = `
     {"name": "High", "polygons": [[[0, 0], [200, 240], [0, 240]]]}
   ]}
   `
+
+pub const molar_zones = three_zones.replace("mg/dL", "mmol/L")

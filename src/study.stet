@@ -7,14 +7,16 @@ import ./logs { Reading, Value }
 import ./pairing {
   Pair, are_all_allowed, misses_no_pair, puts_closest_first, uses_no_reading_twice,
 }
+import ./units
 import ./zones { Grid, is_zone_of }
 
-// A pair has a point only if both of its readings are numbers. Its zone is a position in the grid,
-// or none if it's outside every zone.
+// A pair has a point only if both of its readings are numbers. The point is scaled to match the
+// grid's corners. Its zone is a position in the grid, or none if it's outside every zone.
 pub type Outcome = plotted(point: Point, zone: Size?) | high_or_low
 
 pub data Comparison { pair: Pair, outcome: Outcome }
 
+// The readings are in their own logs' units.
 pub type Study {
   pub readonly grid: Grid,
   pub readonly window: Duration,
@@ -42,9 +44,9 @@ pub spec fn pairs_of(comparisons: [Comparison]) -> [Pair] {
 spec fn is_outcome_of(grid: Grid, meter: Value, reference: Value, outcome: Outcome) -> Bool {
   match outcome {
     :plotted(point, zone) => meter is :number(y)
-      and y == point.y
+      and y.units * grid.scales.meter == point.y.units
       and reference is :number(x)
-      and x == point.x
+      and x.units * grid.scales.reference == point.x.units
       and is_zone_of(grid, point, zone)
     :high_or_low => meter is :high | :low or reference is :high | :low
   }
@@ -54,7 +56,7 @@ fn compare(grid: Grid, meter: Value, reference: Value) -> Outcome {
   claim is_outcome_of(grid, meter, reference, result)
 
   (:number(x), :number(y)) = (reference, meter) else return :high_or_low
-  point = Point { x, y }
+  point = Point { x: units.scaled(x, grid.scales.reference), y: units.scaled(y, grid.scales.meter) }
   :plotted(point, grid.classify(point))
 }
 

@@ -1,4 +1,4 @@
-import ./shapes { point, three_zones }
+import ./shapes { molar_zones, point, three_zones }
 
 fn zone_at(text: Str) -> Text {
   grid = parse(three_zones)
@@ -97,7 +97,6 @@ test "a damaged file is read or refused, with no panic" (position: u16, new_byte
   _ = complaint(bytes.utf8_lossy())
 }
 
-const molar_zones = three_zones.replace("mg/dL", "mmol/L")
 const meter_in_mg_dl = LogUnits { meter: :mg_dl }
 
 test "zones in mmol/L are held in mg/dL if a log is converted" {
