@@ -2,6 +2,7 @@
 import decimal
 import ./axes { Axis, Units }
 import ./geometry { Point }
+import ./units { Scale }
 
 pub fn bias_of(point: Point) -> Units { point.y.units - point.x.units }
 
@@ -20,18 +21,20 @@ pub fn reference_axis(points: [Point], scatter_range: Axis) -> Axis {
 
   values = points.map(point => point.x.units) + [0]
   (some(low), some(high)) = (values.min(), values.max()) else panic("zero is among them")
-  if low == high { scatter_range } else { Axis.covering(low, high) }
+  if low == high { scatter_range } else { Axis.covering(low, high, scatter_range.scale) }
 }
 
 // Nothing else can stretch the bands: not a meter value, nor whatever widened the scatter.
 pub proof fn only_references_decide(a: [Point], a_range: Axis, b: [Point], b_range: Axis) {
   require a.size == b.size and every at, point in a { point.x == b[at].x }
+  require a_range.scale == b_range.scale
   require a.any(point => point.x.units != 0)
   claim reference_axis(a, a_range) == reference_axis(b, b_range)
 }
 
-// The pairs whose reference value is from `low` up to, but not including, `high`.
-pub data Band { low: Int, high: Int, points: List<Point> = [] }
+// The pairs whose reference value is from `low` up to, but not including, `high`. Its values are
+// scaled as its axis's are, and the figures that it prints are in the zones' unit.
+pub data Band { low: Int, high: Int, scale: Scale, points: List<Point> = [] }
 
 spec fn is_in_band(range: Axis, at: Int, x: Int) -> Bool {
   (low, high) = (range.low + at * range.step, range.low + (at + 1) * range.step)
@@ -58,8 +61,12 @@ pub fn bands(points: [Point], range: Axis) -> List<Band> {
   // No pair is left out, or in two bands.
   claim result.sum(band => band.points.size) == points.size
 
-  var found =
-    List.filled_by(range.intervals, at => Band { low: range.tick(at), high: range.tick(at + 1) })
+  var found = List.filled_by(range.intervals, at => Band {
+    low: range.tick(at),
+    high: range.tick(at + 1),
+    scale: range.scale,
+  })
+
   for done, point in points {
     invariant every at, band in found {
       band.low == range.low + at * range.step
@@ -88,7 +95,7 @@ fn signed(count: i128, places: decimal.Places) -> Text {
 fn Band.total_bias(self) -> i128 { @points.sum(point => i128(bias_of(point))) }
 
 // Enough decimal places to show a hundredth of the band's width.
-fn Band.places(self) -> decimal.Places { (12 - "{@high - @low}".size).clamp(0, 9) }
+fn Band.places(self) -> decimal.Places { (12 - "{(@high - @low) / @scale}".size).clamp(0, 9) }
 
 // Each of the following is none if the band has too few pairs to give it.
 
@@ -109,7 +116,7 @@ pub fn Band.mean(self) -> Int? {
 pub fn Band.mean_text(self) -> Text? {
   if @points.is_empty() { return none }
   places = @places()
-  signed(divide(@total_bias(), i128(@points.size) * 10.pow(9 - places)), places)
+  signed(divide(@total_bias(), i128(@points.size) * @scale * 10.pow(9 - places)), places)
 }
 
 // The mean bias as a percentage of the mean reference value, if that's positive.
@@ -124,5 +131,5 @@ pub fn Band.deviation_text(self) -> Text? {
   if @points.size < 2 { return none }
   mean = try @mean()
   squares = @points.sum(point => F64(bias_of(point) - mean).powi(2))
-  ((squares / F64(@points.size - 1)).sqrt() / 1e9).to_fixed(@places())
+  ((squares / F64(@points.size - 1)).sqrt() / (1e9 * F64(@scale))).to_fixed(@places())
 }

@@ -16,7 +16,7 @@ fn figures(band: Band) -> List<Text> {
 fn reach_of(words: Str) -> Text {
   scatter_range = Axis.covering(amount("-200").units, amount("2000").units)
   axis = reference_axis(words.words().map(word => point(word)), scatter_range)
-  "{axes.label(axis.low)} to {axes.label(axis.tick(axis.intervals))} by {axes.label(axis.step)}"
+  "{axis.label(axis.low)} to {axis.label(axis.tick(axis.intervals))} by {axis.label(axis.step)}"
 }
 
 test reach_of {
@@ -55,4 +55,12 @@ test "the largest biases don't overflow" {
   points = List.filled(100, point("-1e9,1e9"))
   band = bands(points, Axis.covering(amount("-1e9").units, amount("1e9").units))[0]
   expect figures(band) == ["+2000000000", "none", "0"]
+}
+
+// The points are in mg/dL, and the bands are 5 mmol/L wide.
+test "scaled pairs are banded exactly, and their figures are in the zones' unit" {
+  points = "89.999999999,90 90,99 100,127".words().map(word => point(word))
+  found = bands(points, Axis.covering(0, amount("600").units, 18))
+  expect figures(found[0]) == ["0.00", "0.0%", "none"]
+  expect figures(found[1]) == ["+1.00", "+18.9%", "0.71"]
 }

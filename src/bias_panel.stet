@@ -22,7 +22,7 @@ fn bias_axis(points: [Point], range: Axis) -> Axis {
     high = max(high, bias_of(point))
   }
 
-  Axis.covering(low, high)
+  Axis.covering(low, high, range.scale)
 }
 
 fn draw_means(plot: Plot, bands: [Band]) -> Html {

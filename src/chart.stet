@@ -59,6 +59,10 @@ pub fn draw(study: Study, title: Str, judgment: Judgment? = none) -> Text {
     bias_panel.draw(study, range, bias_area),
   ]
 
+  if study.grid.scales.conversion_text() is some(note) {
+    parts.insert(2, svg.text(margin, 90.0, note, Font { color: svg.faint_ink, room }))
+  }
+
   if judgment is some(found) {
     rows = verdict_table.draw(found, study.grid, margin, page_width - margin, bottom + 24.0)
     bottom = rows.bottom

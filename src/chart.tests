@@ -1,5 +1,6 @@
 import ./samples { study_of, texts_in }
-import ./shapes { three_zones }
+import ./shapes { molar_zones, three_zones }
+import ./units { LogUnits }
 
 // Returns the lines of the group with this id.
 fn layer(picture: Str, id: Str) -> List<Text> {
@@ -67,5 +68,45 @@ test "text from the user can't become markup" {
 test "any values can be drawn" {
   values = ["0", "0.000000001", "1e9", "-1e9", "HI", "LO", ""]
   picture = draw(study_of("{each(values)},{each(values)} {each(",", "-1e9,1e9")}"), "")
+  expect not picture.contains("NaN") and not picture.contains("inf")
+}
+
+test "a converted chart is the one for logs in the zones' unit, with a line that says so" {
+  (grid, log_units, words, note) = each(
+    (
+      three_zones,
+      LogUnits { meter: :mmol_l },
+      "90,6 90,4 180,HI LO,2",
+      "meter log was converted from mmol/L to mg/dL",
+    ),
+    (
+      three_zones,
+      LogUnits { reference: :mmol_l },
+      "5,108 5,72 10,HI LO,36",
+      "reference log was converted from mmol/L to mg/dL",
+    ),
+    (
+      molar_zones,
+      LogUnits { meter: :mg_dl, reference: :mmol_l },
+      "90,1944 90,1296 180,HI LO,648",
+      "meter log was converted from mg/dL to mmol/L",
+    ),
+    (
+      molar_zones,
+      LogUnits { meter: :mg_dl, reference: :mg_dl },
+      "1620,1944 1620,1296 3240,HI LO,648",
+      "meter and reference logs were converted from mg/dL to mmol/L",
+    ),
+  )
+  picture = draw(study_of(words, grid, log_units), "")
+  plain = draw(study_of("90,108 90,72 180,HI LO,36", grid), "")
+  expect texts_in(picture).split('|').get(2) == "The {note}, with 1 mmol/L = 18 mg/dL."
+  expect picture.lines().filter(line => not line.contains("converted")) == plain.lines()
+}
+
+test "any values can be drawn once they're converted" {
+  values = ["0", "0.000000001", "1e9", "-1e9", "HI"]
+  words = "{each(values)},{each(values)} {each(",", "-1e9,1e9")}"
+  picture = draw(study_of(words, molar_zones, LogUnits { meter: :mg_dl, reference: :mg_dl }), "")
   expect not picture.contains("NaN") and not picture.contains("inf")
 }

@@ -21,7 +21,8 @@ pub fn Plot.grid(self) -> Html {
 pub fn Plot.labels_across(self, edge: F64, title: Str) -> Html {
   room = @area.width / F64(@across.intervals) - 4.0
   font = Font { size: 12.0, color: svg.faint_ink, anchor: :middle, room }
-  var parts = @across.ticks().map(tick => svg.text(@x(tick), edge + 18.0, axes.label(tick), font))
+  var parts =
+    @across.ticks().map(tick => svg.text(@x(tick), edge + 18.0, @across.label(tick), font))
   parts.push(svg.text(@area.center().x, edge + 40.0, title, Font {
     anchor: :middle,
     room: @area.width,
@@ -33,7 +34,7 @@ pub fn Plot.labels_across(self, edge: F64, title: Str) -> Html {
 // The labels go to the left of `edge`.
 pub fn Plot.labels_up(self, edge: F64, title: Str) -> Html {
   font = Font { size: 12.0, color: svg.faint_ink, anchor: :end, room: 42.0 }
-  var parts = @up.ticks().map(tick => svg.text(edge - 7.0, @y(tick) + 4.0, axes.label(tick), font))
+  var parts = @up.ticks().map(tick => svg.text(edge - 7.0, @y(tick) + 4.0, @up.label(tick), font))
   parts.push(svg.upright_text(edge - 54.0, @area.center().y, title, Font {
     anchor: :middle,
     room: @area.height,

@@ -18,7 +18,7 @@ pub fn measuring_range(study: Study) -> Axis {
   values = (corners + study.points()).flat_map(point => [point.x.units, point.y.units])
     + strips.marks_of(study).map(mark => mark.number.units)
   (some(low), some(high)) = (values.min(), values.max()) else panic("a grid has a polygon")
-  Axis.covering(low, high)
+  Axis.covering(low, high, study.grid.scales.zones)
 }
 
 fn pixel_of(plot: Plot, point: Point) -> Pixel { plot.pixel(point.x.units, point.y.units) }

@@ -32,8 +32,8 @@ fn mark_for(meter: Value, reference: Value) -> Mark? {
 pub fn marks_of(study: Study) -> List<Mark> {
   study.comparisons.filter_map(comparison => {
     mark_for(
-      study.meter[comparison.pair.meter].value,
-      study.reference[comparison.pair.reference].value,
+      study.meter[comparison.pair.meter].value.scaled(study.grid.scales.meter),
+      study.reference[comparison.pair.reference].value.scaled(study.grid.scales.reference),
     )
   })
 }

@@ -41,6 +41,19 @@ pub fn scales_for(zones_unit: Str, logs: LogUnits) -> Scales? {
   Scales { zones: zones.in_mg_dl, meter: meter.in_mg_dl, reference: reference.in_mg_dl }
 }
 
+// Says which logs were converted, and how. It's none if neither was.
+pub fn Scales.conversion_text(self) -> Text? {
+  subject = match (@meter != @zones, @reference != @zones) {
+    (false, false) => return none
+    (true, false) => "The meter log was"
+    (false, true) => "The reference log was"
+    (true, true) => "The meter and reference logs were"
+  }
+
+  (from, to) = if @zones == 1 { (Unit.mmol_l, Unit.mg_dl) } else { (Unit.mg_dl, Unit.mmol_l) }
+  "{subject} converted from {from} to {to}, with 1 mmol/L = {mg_dl_per_mmol_l} mg/dL."
+}
+
 // Whether the number is still an Amount once it's scaled.
 pub fn fits(amount: Amount, scale: Scale) -> Bool {
   i128(amount.units.abs()) * scale <= 1_000_000_000_000_000_000
