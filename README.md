@@ -11,6 +11,7 @@ The example's readings and zones are made up, and aren't a published error grid.
 | Option | |
 |-|-|
 | `--meter FILE`, `--reference FILE`, `--zones FILE` | The inputs, which are all required |
+| `--meter-unit UNIT`, `--reference-unit UNIT` | The unit of that log's numbers: `mg/dL` or `mmol/L`, in any case. The default is the zones' unit |
 | `--criteria FILE` | The acceptance criteria to judge the meter against |
 | `--window TIME` | The most time between the two readings of a pair, such as `90s`. The default is `5m` |
 | `--title TEXT` | The chart's heading |
@@ -30,7 +31,7 @@ Each is CSV in UTF-8, with these three columns in any order. Other columns are i
     G575,2027-01-05 16:15:15,HI
 
 - A time is an ISO 8601 date and time. Either every time in both logs has an offset, such as `Z` or `+01:00`, or none has.
-- A value is a number in the zones' unit, or `HI`, `HIGH`, `LO`, `LOW`, `>600` or `<20`.
+- A value is a number in the log's unit, or `HI`, `HIGH`, `LO`, `LOW`, `>600` or `<20`.
 - Of one solution's readings, the two that are closest in time pair first, then the closest two that are left, and so on. A tie goes to the earlier time, and then to the earlier line.
 - The logs can't show which readings were meant to pair. So a meter reading that's nearer in time to the next reference reading than to its own can pair with the wrong one. If the reference is read at 9:00, 9:05 and 9:10, and the meter 3 minutes after each, then 9:03 pairs with 9:05, 9:08 with 9:10, and two readings are left over.
 - A pair with a high or low reading gets no zone and no bias. If its other reading is a number, that's marked in a strip outside the axes.
@@ -46,6 +47,15 @@ List them from the least serious to the most. A corner is `[reference, meter]`, 
 Polygons may be concave, and may share edges and corners, but may not overlap or touch themselves. The check is exact, so if a corner that's meant to lie on a slanted edge had to be rounded, give that corner to both polygons.
 
 Numbers in all of the inputs can have up to 9 decimal places, and go up to a billion. Any other is refused, and never rounded.
+
+## Units
+A log is in the zones' unit, unless `--meter-unit` or `--reference-unit` says otherwise. Each may be used without the other. So with zones and an analyzer in mg/dL, a meter sold in mmol/L needs just `--meter-unit mmol/L`. To report that study in mmol/L too, use zones in that unit, and `--reference-unit mg/dL`.
+
+- With either option, the zones' unit has to be `mg/dL` or `mmol/L`, ignoring case and the spaces around it.
+- A log whose unit differs from the zones' is converted to theirs. 1 mmol/L is 18 mg/dL, and nothing is rounded, so a pair that's on a border stays on it.
+- The chart, its bias figures and the criteria's `from` and `below` are in the zones' unit. A line under the heading says which logs were converted, from what unit, and by what factor.
+- `--pairs` gives each value in its own log's unit.
+- When a log is converted, every reading, corner and bound has to be within a billion in both units, which is about 55 million mmol/L.
 
 ## The criteria
 The example's meter log has a column for the strip lot, and example/criteria.json judges each lot. Its criteria are made up too.

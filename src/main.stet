@@ -10,6 +10,7 @@ import ./listing
 import ./logs { LogFile }
 import ./pairing
 import ./study { Study }
+import ./units { LogUnits, Scale, Unit }
 import ./verdict_table
 import ./zones { Grid }
 
@@ -18,6 +19,8 @@ data Options {
   meter: cli.File,  // the meter's log: CSV with the columns solution, time and value
   reference: cli.File,  // the reference instrument's log, in the same form
   zones: cli.File,  // the error zones: JSON, from the least serious to the most
+  meter_unit: Unit?,  // the meter log's unit, mg/dL or mmol/L, if it isn't the zones'
+  reference_unit: Unit?,  // the same, for the reference log
   criteria: cli.File?,  // the acceptance criteria, as JSON: Fail exits with 4, and Undecided with 5
   window: Window = 5m,  // the most time between the two readings of a pair
   title: Text = "Meter accuracy",  // the chart's heading
@@ -32,6 +35,8 @@ Options is cli.Cli {
   meter as "--meter FILE"
   reference as "--reference FILE"
   zones as "--zones FILE"
+  meter_unit as "--meter-unit UNIT"
+  reference_unit as "--reference-unit UNIT"
   criteria as "--criteria FILE"
   out as "-o --out FILE"
   pairs as "--pairs FILE"
@@ -53,16 +58,16 @@ fn read_text(file: cli.File) -> Text {
   }
 }
 
-fn read_log(file: cli.File, by: Str?) -> LogFile {
+fn read_log(file: cli.File, by: Str?, scale: Scale) -> LogFile {
   text = read_text(file)
-  logs.parse(text, by) catch error {
+  logs.parse(text, by, scale) catch error {
     fail Failure { trouble: :bad_input, message: "{file.text()}: {error.message()}" }
   }
 }
 
-fn read_grid(file: cli.File) -> Grid {
+fn read_grid(file: cli.File, log_units: LogUnits) -> Grid {
   text = read_text(file)
-  zones.parse(text) catch error {
+  zones.parse(text, log_units) catch error {
     fail Failure { trouble: :bad_input, message: "{file.text()}: {error.message()}" }
   }
 }
@@ -90,10 +95,14 @@ fn refuse_one_file_as_both_logs(options: Options) {
 data Results { study: Study, judgment: Judgment? }
 
 fn read_study(options: Options) -> Results {
-  // The study is of just what was read, with each log in its own role, and the window as given.
+  // The study is of just what was read, with each log in its own role and unit, and the window as
+  // given.
   claim if succeeds {
     result.study.window == options.window
-      and read_grid(options.zones) returned result.study.grid
+      and read_grid(options.zones, LogUnits {
+        meter: options.meter_unit,
+        reference: options.reference_unit,
+      }) returned result.study.grid
       and read_log(options.meter) returned LogFile { readings: result.study.meter, .. }
       and read_log(options.reference) returned LogFile { readings: result.study.reference, .. }
   }
@@ -109,10 +118,11 @@ fn read_study(options: Options) -> Results {
       }
   }
 
-  grid = read_grid(options.zones)
+  log_units = LogUnits { meter: options.meter_unit, reference: options.reference_unit }
+  grid = read_grid(options.zones, log_units)
   acceptance = options.criteria.map(file => read_criteria(file, grid))
-  meter = read_log(options.meter, acceptance?.by)
-  reference = read_log(options.reference, none)
+  meter = read_log(options.meter, acceptance?.by, grid.scales.meter)
+  reference = read_log(options.reference, none, grid.scales.reference)
   if not pairing.times_are_comparable(meter.readings, reference.readings) {
     message =
       "some times in the logs have an offset from UTC and some don't, so they can't be compared"

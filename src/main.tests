@@ -59,11 +59,11 @@ fn log_of(words: Str) -> Text {
 }
 
 // Runs the command on these inputs, and returns the rows of its list. The chart is left in c.svg.
-fn rows_listed(meter: Str, reference: Str, grid: Str = two_zones) -> List<Text> {
+fn rows_listed(meter: Str, reference: Str, grid: Str = two_zones, options: Str = "") -> List<Text> {
   write_file("m.csv", log_of(meter))
   write_file("r.csv", log_of(reference))
   write_file("z.json", grid)
-  expect run_command("{inputs} -o c.svg --pairs p.csv") == CommandResult {}
+  expect run_command("{inputs} -o c.svg --pairs p.csv {options}") == CommandResult {}
   list = read_file("p.csv") else panic("there's no list")
   list.lines()[1..].map(line => "{line}")
 }
@@ -529,6 +529,122 @@ test "the verdict is saved after the list and before the chart" with scenarios {
     outputs = "--pairs p.csv --verdict v.csv -o c.svg".replace(names[lost], "nowhere/x")
     expect run_command("{inputs} --criteria c.json {outputs}").exit_code == 3
     for at, name in names { expect (read_file(name) is not none) == (at < lost) }
+  })
+}
+
+// The same zones, up to 30 mmol/L.
+const two_molar_zones = two_zones
+  .replace("mg/dL", "mmol/L")
+  .replace("600", "30")
+  .replace("480", "24")
+  .replace("720", "36")
+
+test "a log in mmol/L is placed in zones in mg/dL, and listed in its own unit" with scenarios {
+  with_tool(() => {
+    meter = "S1,09:00:30,5.5 S2,09:10:30,7.5 S3,09:20:30,45"
+    reference = "S1,09:00,100 S2,09:10,100 S3,09:20,500"
+    expect rows_listed(meter, reference, two_zones, "--meter-unit mmol/L") == [
+      "S1,2,5.5,2,100,in zone,A",
+      "S2,3,7.5,3,100,in zone,B",
+      "S3,4,45,4,500,outside every zone,",
+    ]
+  })
+}
+
+test "a log in mg/dL is placed in zones in mmol/L, and listed in its own unit" with scenarios {
+  with_tool(() => {
+    (meter, reference) = ("S1,09:00:30,5.2 S2,09:10:30,7", "S1,09:00,90 S2,09:10,200")
+    grid = two_molar_zones.replace("mmol/L", " mmol/l ")
+    expect rows_listed(meter, reference, grid, "--reference-unit MG/DL")
+      == ["S1,2,5.2,2,90,in zone,A", "S2,3,7,3,200,in zone,B"]
+  })
+}
+
+test "a converted log's high, low and unpaired readings are listed as logged" with scenarios {
+  with_tool(() => {
+    meter = "S1,09:00:30,>33.3 S2,09:10:30,LO S3,09:20:30,10.4 S4,09:30:30,6.1"
+    reference = "S1,09:00,31 S2,09:10,1.2 S3,09:20,10"
+    options = "--meter-unit mmol/L --reference-unit mmol/L"
+    expect rows_listed(meter, reference, two_zones, options) == [
+      "S1,2,HI,2,31,high or low,",
+      "S2,3,LO,3,1.2,high or low,",
+      "S3,4,10.4,4,10,in zone,A",
+      "S4,5,6.1,,,unpaired,",
+    ]
+  })
+}
+
+test "the criteria's bounds stay in the zones' unit" with scenarios {
+  with_tool(() => {
+    write_file("m.csv", log_of("S1,09:00:30,81 S2,09:10:30,126 S3,09:20:30,189 S4,09:30:30,HI"))
+    write_file("r.csv", log_of("S1,09:00,72 S2,09:10,90 S3,09:20,180 S4,09:30,450"))
+    write_file("z.json", two_molar_zones)
+    requirements = `
+      {"criteria": [
+        {"name": "Low", "zone": "A", "percent": 95, "below": 5.55},
+        {"name": "High", "zone": "A", "percent": 95, "from": 5.55}
+      ]}
+      `
+    write_file("c.json", requirements)
+    options = "--meter-unit mg/dL --reference-unit mg/dL --criteria c.json --verdict v.csv"
+    finished = run_command("{inputs} {options}")
+    expect finished.exit_code == 4 and finished.stdout.contains("is below 5.55 mmol/L")
+    expect read_file("v.csv") == """
+      criterion,group,plotted,within,high_or_low,share,result
+      Low,,2,1,0,50.0%,fail
+      High,,1,1,1,100.0%,undecided
+
+      """
+  })
+}
+
+test "naming the zones' own unit converts nothing" with scenarios {
+  with_tool(() => {
+    (meter, reference) = ("S1,09:00:30,104 S2,09:10:30,5.5", "S1,09:00,100 S2,09:10,100")
+    expect rows_listed(meter, reference, two_zones, "--meter-unit mg/dl")
+      == ["S1,2,104,2,100,in zone,A", "S2,3,5.5,3,100,in zone,B"]
+  })
+}
+
+test "naming the zones' own unit changes no output, and no limit" with scenarios {
+  with_tool(() => {
+    (meter, reference) = ("S1,09:00,5.5 S2,09:10,HI S3,09:20,1e9", "S1,09:00,5 S2,09:10,25")
+    (grid, unit) = each((two_zones, "mg/dL"), (two_molar_zones, "mmol/L"))
+    (rows, picture) = (rows_listed(meter, reference, grid), read_file("c.svg"))
+    options = "{each("", "--meter-unit {unit}")} {each("", "--reference-unit {unit}")}"
+    expect rows_listed(meter, reference, grid, options) == rows and read_file("c.svg") == picture
+  })
+}
+
+test "any other unit is a wrong option" with scenarios {
+  with_tool(() => {
+    option = each("--meter-unit", "--reference-unit")
+    finished = run_command("{inputs} {option}={each("g/L", "mg_dl", "mg-dl", "")}")
+    expect finished.exit_code == 2 and finished.stdout == ""
+    expect finished.stderr.contains(option) and finished.stderr.contains("mg/dL or mmol/L")
+  })
+}
+
+test "with a log's unit, any other unit is a mistake in the zones" with scenarios {
+  with_tool(() => {
+    write_file("z.json", two_zones.replace("mg/dL", "mg/L"))
+    expect run_command("{inputs} {each("--meter-unit", "--reference-unit")} mmol/L")
+      == refusal(1, `z.json: the unit is "mg/L", but must be mg/dL or mmol/L if a log's is given`)
+  })
+}
+
+test "once a log is converted, neither may go beyond a billion in mg/dL" with scenarios {
+  with_tool(() => {
+    (name, grid, option) = each(
+      ("m.csv", two_zones, "--meter-unit mmol/L"),
+      ("r.csv", two_zones, "--reference-unit mmol/L"),
+      ("m.csv", two_molar_zones, "--reference-unit mg/dL"),
+      ("r.csv", two_molar_zones, "--meter-unit mg/dL"),
+    )
+    write_file(name, log_of("S1,09:00:30,5.5 S2,09:10:30,60000000"))
+    write_file("z.json", grid)
+    expect run_command("{inputs} {option}")
+      == refusal(1, "{name}: line 3: 60000000 mmol/L is beyond a billion in mg/dL")
   })
 }
 
