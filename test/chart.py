@@ -12,6 +12,7 @@ from xml.etree import ElementTree
 
 CHARTS = int(sys.argv[1]) if len(sys.argv) > 1 else 60
 CLOSE = 0.011  # In pixels. The SVG has two decimal places.
+IN_MG_DL = {"mg/dL": 1, "mmol/L": 18}
 
 
 def near(a, b):
@@ -40,12 +41,12 @@ def is_in_triangle(corners, x, y):
 
 
 def is_number(value):
-    return isinstance(value, Decimal)
+    return isinstance(value, Fraction)
 
 
-def random_study(rng):
+def random_study(rng, largest_step):
     """The zones are a shuffled fan of triangles. Each row is a solution's (reference, meter)."""
-    unit = Decimal(rng.choice(["0.00001", "0.05", "1", "3", "1000000"]))
+    unit = Fraction(rng.choice(["0.00001", "0.05", "1", "3", largest_step]))
     origin = rng.choice([0, 0, -40, 70])
 
     def value(steps):
@@ -67,27 +68,51 @@ def random_study(rng):
         x = rng.choice([rng.randint(0, 100), 10 * rng.randint(0, 10)])
         rows.append((reading(x, reach), reading(x + lean + rng.randint(-9, 9), reach)))
     if rng.random() < 0.1:  # Only blank solutions were tested.
-        rows = [(Decimal(0) if is_number(x) else x, y) for x, y in rows]
-    points = [row for row in rows if all(map(is_number, row))]
+        rows = [(Fraction(0) if is_number(x) else x, y) for x, y in rows]
     meaning = "some words " * rng.choice([0, 1, 12])
-    return SimpleNamespace(zones=zones, meaning=meaning, rows=rows, points=points)
+    return SimpleNamespace(zones=zones, meaning=meaning, rows=rows, step=unit, unit="mM", logs={})
+
+
+def give_units(study, rng):
+    """Puts one log or both in another unit. The rows stay in the zones', so some become 18ths."""
+    study.unit, other = rng.sample(list(IN_MG_DL), 2)
+    names = rng.choice([["meter"], ["reference"], ["meter", "reference"]])
+    study.logs = dict.fromkeys(names, other)
+
+    def moved(value, name):
+        if not is_number(value) or value == 0 or name not in names:
+            return value
+        if other == "mmol/L":
+            return round(value / 18, 9) * 18  # A log has only 9 decimal places.
+        return value + rng.choice([-1, 0, 1]) * rng.choice([study.step, Fraction("1e-9")]) / 18
+
+    study.rows = [(moved(x, "reference"), moved(y, "meter")) for x, y in study.rows]
+
+
+def logged(study, name, value):
+    if not is_number(value):
+        return value
+    if name in study.logs:
+        value = value * IN_MG_DL[study.unit] / IN_MG_DL[study.logs[name]]
+    return Decimal(value.numerator) / value.denominator
 
 
 def draw(study, window):
-    for side, name in enumerate(["reference.csv", "meter.csv"]):
-        with open(name, "w") as log:
+    for side, name in enumerate(["reference", "meter"]):
+        with open(f"{name}.csv", "w") as log:
             log.write("solution,time,value\n")
             for at, row in enumerate(study.rows):
                 if row[side] is not None:
-                    log.write(f"S{at},2027-01-07 09:00,{row[side]}\n")
+                    log.write(f"S{at},2027-01-07 09:00,{logged(study, name, row[side])}\n")
     zones = [
         {"name": name, "meaning": study.meaning, "polygons": polygons}
         for name, polygons in study.zones.items()
     ]
     with open("zones.json", "w") as file:
-        json.dump({"unit": "mM", "zones": zones}, file, default=float)
+        json.dump({"unit": study.unit, "zones": zones}, file, default=float)
     options = f"--meter meter.csv --reference reference.csv --zones zones.json --window {window}"
     command = [os.environ["PROGRAM"], *options.split()]
+    command += [f"--{name}-unit={unit}" for name, unit in study.logs.items()]
     return Page(subprocess.run(command, check=True, capture_output=True, timeout=60).stdout)
 
 
@@ -138,7 +163,7 @@ def scale(labels, start, end):
     return ticks, lambda value: start + (end - start) * (Fraction(value) - ticks[0]) / span
 
 
-def read_plot(page, frame, title_up):
+def read_plot(page, frame, title_up, unit):
     numbers = [text for text in page.texts if re.fullmatch(r"-?[\d.]+", text.words)]
     below = [t for t in numbers if 9 < t.y - frame.bottom < 50 and t.x <= frame.right]
     beside = [t for t in numbers if t.x < frame.x and frame.y < t.y < frame.bottom + 9]
@@ -153,8 +178,9 @@ def read_plot(page, frame, title_up):
         assert 0 < label.y - y_of(tick) < 6
         assert page.has_line(frame.x, y_of(tick), frame.right, y_of(tick))
 
-    assert only(t.words for t in page.all("upright") if frame.y < t.y < frame.bottom) == title_up
-    assert any(t.words == "Reference (mM)" and 0 < t.y - below[0].y < 30 for t in page.texts)
+    upright = only(t.words for t in page.all("upright") if frame.y < t.y < frame.bottom)
+    assert upright == f"{title_up} ({unit})"
+    assert any(t.words == f"Reference ({unit})" and 0 < t.y - below[0].y < 30 for t in page.texts)
     dots = [(dot.cx, dot.cy) for dot in page.all("circle") if holds(frame, dot.cx, dot.cy)]
     return SimpleNamespace(frame=frame, ticks=ticks, ticks_up=ticks_up, x=x_of, y=y_of, dots=dots)
 
@@ -258,6 +284,10 @@ def ticks_reaching(values):
             return [step * count for count in range(first, last + 1)]
 
 
+def square_root(value):
+    return Fraction((Decimal(value.numerator) / value.denominator).sqrt())
+
+
 def check_bias(page, study, plot):
     key = page.text("Mean bias of a band")
     key_line = only(line for line in page.lines if 0 < key.y - line.y1 < 9 and line.x2 < key.x)
@@ -280,7 +310,7 @@ def check_bias(page, study, plot):
         expect_rounded(figure("Mean bias"), mean, places)
         percent = 100 * sum(biases) / reference if reference > 0 else None
         expect_rounded(figure("% of reference"), percent, 1)
-        deviation = Fraction(statistics.stdev(y - x for x, y in band)) if len(band) > 1 else None
+        deviation = square_root(statistics.variance(biases)) if len(band) > 1 else None
         expect_rounded(figure("SD of bias"), deviation, places)
 
         own = [line for line in means if plot.x(low) <= line.x1 < line.x2 <= plot.x(high)]
@@ -312,16 +342,22 @@ def check_legible(page, plots):
         boxes.append((left, top, right, text.y))
 
 
-def check(seed):
+def check(seed, is_converted):
     rng = random.Random(seed)
-    study = random_study(rng)
+    study = random_study(rng, 100_000 if is_converted else 1_000_000)
+    if is_converted:
+        give_units(study, rng)
+    study.points = [row for row in study.rows if all(map(is_number, row))]
     window, said = rng.choice([("5m", "5 min"), ("2h", "120 min"), ("45s", "45s"), ("0s", "0s")])
     page = draw(study, window)
     assert any(f"at most {said} apart" in text.words for text in page.texts)
+    note = "".join(text.words for text in page.texts if "converted" in text.words)
+    assert [name for name in ["meter", "reference"] if name in note] == list(study.logs)
+    assert all(f"from {unit} to {study.unit}" in note for unit in study.logs.values())
 
     upper, lower = [rect for rect in page.all("rect") if rect.fill == "none"]
-    scatter = read_plot(page, upper, "Meter (mM)")
-    bias = read_plot(page, lower, "Meter − reference (mM)")
+    scatter = read_plot(page, upper, "Meter", study.unit)
+    bias = read_plot(page, lower, "Meter − reference", study.unit)
     assert scatter.ticks == scatter.ticks_up
     references = [x for x, _ in study.points]
     assert bias.ticks == (ticks_reaching([0, *references]) if any(references) else scatter.ticks)
@@ -336,9 +372,9 @@ def check(seed):
     check_legible(page, [scatter, bias])
 
 
-for seed in range(CHARTS):
+for seed in range(2 * CHARTS):
     try:
-        check(seed)
+        check(seed, is_converted=seed >= CHARTS)
     except Exception:
         print(f"the chart for seed {seed} is wrong", file=sys.stderr)
         raise

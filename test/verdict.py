@@ -2,8 +2,10 @@
 """Judges random studies, and compares the CSV, the chart and the exit code with a plain model.
 
 The model takes the pairs from a run with no criteria, which the run with criteria has to match.
+So does a run with one log or both rewritten in the other unit.
 """
-import csv, json, math, os, random, subprocess
+import csv, itertools, json, math, os, random, subprocess
+from decimal import Decimal
 from fractions import Fraction
 from pathlib import Path
 from xml.etree import ElementTree
@@ -15,6 +17,7 @@ ZONES = {
     "C": [[0, 0], [200, 240], [0, 240]],
 }
 rng = random.Random(1)
+converted_logs = itertools.cycle([["meter"], ["reference"], ["meter", "reference"], ["reference"]])
 
 
 def write_inputs(size, lots):
@@ -30,7 +33,7 @@ def write_inputs(size, lots):
         lines = [",".join(map(str, cells.values())) for cells in rows]
         Path(name).write_text("\n".join([f"solution,time,value{extra}", *lines]))
     zones = [{"name": name, "polygons": [outline]} for name, outline in ZONES.items()]
-    Path("zones").write_text(json.dumps({"unit": "mg/dL", "zones": zones}))
+    Path("zones").write_text(json.dumps({"unit": "mmol/L", "zones": zones}))
     return meter
 
 
@@ -91,6 +94,22 @@ def check_chart(chart, plain, rows, verdict):
         assert line == [(cell, "normal" if result == "pass" else "bold") for cell in cells], line
 
 
+def check_converted(code, listed, names):
+    """The same study, with these logs in mg/dL, has the same pairs, zones and verdict."""
+    def in_mg_dl(cell):
+        return cell if cell in ("", "HI", "LO") else f"{(Decimal(cell) * 18).normalize():f}"
+
+    for name in names:
+        header, *rows = csv.reader(open(name))
+        rows = [[*row[:2], in_mg_dl(row[2]), *row[3:]] for row in rows]
+        Path(name).write_text("\n".join(map(",".join, [header, *rows])))
+    verdict = Path("verdict").read_text()
+    options = [f"--{name}-unit=mg/dL" for name in names]
+    code_again, listed_again, _ = run("--criteria=criteria", "--verdict=converted", *options)
+    assert code_again == code and Path("converted").read_text() == verdict
+    assert listed_again == [{**row, **{name: in_mg_dl(row[name]) for name in names}} for row in listed]
+
+
 def check(size, lots, by):
     meter = write_inputs(size, lots)
     criteria = [random_criterion(at) for at in range(rng.randint(1, 3))]
@@ -116,6 +135,7 @@ def check(size, lots, by):
     assert code == {"Pass": 0, "Fail": 4, "Undecided": 5}[verdict] and listed_again == listed
     assert list(csv.reader(open("verdict")))[1:] == [list(map(str, row)) for row in rows], criteria
     check_chart(chart, plain, rows, verdict)
+    check_converted(code, listed, next(converted_logs))
     return verdict
 
 
