@@ -107,7 +107,7 @@ The verdict is Fail if any row fails, Pass if every row passes, and otherwise Un
 The proofs start once the logs' rows and the JSON files have been read, and stop before anything becomes SVG or CSV. They hold for every input, in any run that finishes.
 
 **Inputs**
-- The results come from just the readings and zones that were read, with each log in its own role, and the window that was given.
+- The results come from just the readings and zones that were read, with each log in its own role and unit, and the window that was given.
 
 **Pairing**
 - No reading is in more than one pair, and a pair's readings are of one solution and within the window.
@@ -118,6 +118,12 @@ The proofs start once the logs' rows and the JSON files have been read, and stop
 - No two zones have the same name once the spaces around each are dropped. That names which do differ are accepted is only tested.
 - A pair of numbers gets the most serious zone that its exact values are inside or on the border of, and gets no zone only if there's none. That arithmetic can't overflow. "Inside" means that a ray from the point crosses the outline an odd number of times.
 - Every two polygons have passed the overlap check, which runs each time that zones are read. Two that pass have no edges that cross, and neither has a corner inside the other. That the check also finds the overlaps where outlines only touch, as two equal squares do, and that it lets mere neighbors pass, is only tested.
+
+**Units**
+- To convert a log, the readings, corners and bounds are multiplied by whole numbers that bring them all to one unit, at 18 mg/dL to 1 mmol/L. Nothing is rounded, and the rules here for zones, counts and the verdict are about those exact values. That a number too large to convert is refused first is only tested.
+- Multiplying a polygon and a point by the same factor never moves the point in or out of it.
+- The pairs are chosen from the readings as they were read, whatever the units. That a unit doesn't change how they're read is only tested.
+- Without the unit options, or when they name the zones' own unit, no number is changed. That the outputs are then the same byte for byte is only tested.
 
 **Counts**
 - A pair has a point only if both of its readings are numbers, and the point is those two numbers.
@@ -138,14 +144,14 @@ The proofs start once the logs' rows and the JSON files have been read, and stop
 - The command only succeeds, or exits by its verdict, if the chart was written, and the list and the verdict's rows too if they were asked for.
 
 These are only tested:
-- Reading the files and the options.
+- Reading the files and the options, including the names of units.
 - The check that no output is an input or another output. test/outputs.py and test/run.sh try it with links and redirections.
 - That one file as both logs is found however it's reached, and is reported first. The same scripts try those ways.
 - The rest of the overlap check, including which way an outline runs. It's compared with a model that works another way, on shapes from the smallest scale to the largest.
-- The drawing, the wording of the table's rows, the shares, and the printed figures for bias. test/chart.py reads random charts by their own axes and key, and compares the marks, colors and figures with exact fractions.
+- The drawing, the wording of the table's rows, the shares, and the printed figures for bias. test/chart.py reads random charts by their own axes and key, and compares the marks, colors and figures with exact fractions. Half of them have converted logs, to check that the ticks and figures are in the zones' unit.
 - Writing the rows of `--pairs` as CSV, which is read back for generated logs.
-- Writing the verdict as CSV and on the chart. test/verdict.py compares both, and the exit code, with a plain model, on random studies and on one with 100,000 readings in 5,000 lots.
-- Large inputs. test/large.py checks the built program's zones and counts for 100,000 pairs against exact fractions.
+- Writing the verdict as CSV and on the chart. test/verdict.py compares both, and the exit code, with a plain model, on random studies and on one with 100,000 readings in 5,000 lots. It then judges each again with a log, or both, in the other unit.
+- Large inputs. test/large.py checks the built program's zones and counts for 100,000 pairs against exact fractions, with and without conversion.
 
 The longer lemmas are in src/proofs/, and `stet prove --list-claims` lists what's claimed.
 

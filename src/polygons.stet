@@ -174,6 +174,30 @@ pub proof fn triangle_covers_its_inside(triangle: Polygon, point: Point) {
   ray_agrees_with_sides(a, b, c, point)
 }
 
+spec fn is_scaled(small: Point, large: Point, scale: Int) -> Bool {
+  large.x.units == small.x.units * scale and large.y.units == small.y.units * scale
+}
+
+spec fn are_scaled(small: [Edge], large: [Edge], scale: Int) -> Bool {
+  small.size == large.size and every at, edge in small {
+    is_scaled(edge.start, large[at].start, scale) and is_scaled(edge.end, large[at].end, scale)
+  }
+}
+
+// A change of unit never moves a point into a polygon or out of it.
+pub proof fn scale_is_ignored(
+  small: Polygon,
+  point: Point,
+  large: Polygon,
+  moved: Point,
+  scale: Int,
+) {
+  require scale >= 1, are_scaled(small.edges, large.edges, scale), is_scaled(point, moved, scale)
+  claim is_covered(small, point) == is_covered(large, moved)
+
+  scaling_keeps_the_point(small.edges, point, large.edges, moved, scale)
+}
+
 // Whether the point is inside the polygon or on its border.
 pub fn Polygon.covers(self, point: Point) -> Bool {
   claim never panics

@@ -69,6 +69,9 @@ pub fn Study.new(
   claim result.grid == old grid and result.window == window
   claim result.meter == old meter and result.reference == old reference
 
+  // The pairs are chosen from the readings as logged, so units can't change them.
+  claim pairs_of(result.comparisons) == pairing.pair_up(result.meter, result.reference, window)
+
   comparisons = pairing.pair_up(meter, reference, window).map(pair => Comparison {
     pair,
     outcome: compare(grid, meter[pair.meter].value, reference[pair.reference].value),

@@ -32,8 +32,27 @@ pub data LogUnits { meter: Unit? = none, reference: Unit? = none }
 
 pub data Scales { zones: Scale = 1, meter: Scale = 1, reference: Scale = 1 }
 
+spec fn mg_dl_in(unit: Unit) -> Int {
+  if unit == :mmol_l { 18 } else { 1 }
+}
+
 // Returns none if a log has a unit, and the zones' is neither of the two.
 pub fn scales_for(zones_unit: Str, logs: LogUnits) -> Scales? {
+  spec known = Unit.read(unicode.trim(zones_unit))
+  claim (result is none)
+    == (known is none and (logs.meter is not none or logs.reference is not none))
+
+  // Naming the zones' own unit is the same as naming none.
+  claim if (logs.meter else known) == known and (logs.reference else known) == known {
+    result == Scales { zones: 1, meter: 1, reference: 1 }
+  }
+
+  // One concentration is scaled to one number, whichever input it's in.
+  claim if (known, result) is (some(unit), some(scales)) {
+    scales.meter * mg_dl_in(unit) == scales.zones * mg_dl_in(logs.meter else unit)
+      and scales.reference * mg_dl_in(unit) == scales.zones * mg_dl_in(logs.reference else unit)
+  }
+
   if logs == LogUnits {} { return Scales {} }
   zones = try Unit.read(unicode.trim(zones_unit))
   (meter, reference) = (logs.meter else zones, logs.reference else zones)
@@ -66,6 +85,7 @@ pub fn too_large_text(amount: Amount) -> Text {
 
 pub fn scaled(amount: Amount, scale: Scale) -> Amount {
   require fits(amount, scale)
+  claim result.units == amount.units * scale
 
   Number.units(amount.units * scale)
 }

@@ -69,20 +69,24 @@ pub fn GridError.message(self) -> Text {
   }
 }
 
-spec fn corners_of(outline: [(Amount, Amount)], scale: Scale) -> [Point] {
-  outline.map(((x, y)) => Point { x: units.scaled(x, scale), y: units.scaled(y, scale) })
+spec fn follows_outline(polygon: Polygon, outline: [(Amount, Amount)], scale: Scale) -> Bool {
+  (every (x, y) in outline { units.fits(x, scale) and units.fits(y, scale) })
+    and has_shape(polygon, outline.map(((x, y)) => Point {
+      x: units.scaled(x, scale),
+      y: units.scaled(y, scale),
+    }))
 }
 
 spec fn is_as_written(zone: Zone, entry: ZoneEntry, scale: Scale) -> Bool {
   zone.name == entry.name
     and zone.meaning == entry.meaning
     and zone.polygons.size == entry.polygons.size
-    and every at, polygon in zone.polygons {
-      has_shape(polygon, corners_of(entry.polygons[at], scale))
-    }
+    and every at, polygon in zone.polygons { follows_outline(polygon, entry.polygons[at], scale) }
 }
 
 fn build_polygon(outline: [(Amount, Amount)], scale: Scale, place: Place) -> Polygon {
+  claim if succeeds { follows_outline(result, outline, scale) }
+
   for (x, y) in outline {
     if not units.fits(x, scale) { fail GridError.too_large_to_convert(place, x) }
     if not units.fits(y, scale) { fail GridError.too_large_to_convert(place, y) }
@@ -97,9 +101,8 @@ fn build_zone(entry: ZoneEntry, scale: Scale) -> Zone {
 
   var built = List<Polygon>()
   for at, outline in entry.polygons {
-    invariant built.size == at and every done, polygon in built {
-      has_shape(polygon, corners_of(entry.polygons[done], scale))
-    }
+    invariant built.size == at
+      and every done, polygon in built { follows_outline(polygon, entry.polygons[done], scale) }
 
     built.push(build_polygon(outline, scale, Place { zone: entry.name, number: at + 1 }))
   }

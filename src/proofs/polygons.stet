@@ -92,3 +92,30 @@ proof fn ray_agrees_with_sides(a: Point, b: Point, c: Point, point: Point) {
   prove u * (a.x.units - x) + v * (b.x.units - x) + w * (c.x.units - x) == 0
   prove u * (a.y.units - y) + v * (b.y.units - y) + w * (c.y.units - y) == 0
 }
+
+proof fn scaling_keeps_the_side(small: Edge, point: Point, large: Edge, moved: Point, scale: Int) {
+  require scale >= 1, is_scaled(point, moved, scale)
+  require is_scaled(small.start, large.start, scale), is_scaled(small.end, large.end, scale)
+  claim lies_on(small, point) == lies_on(large, moved)
+  claim is_right_of(small, point) == is_right_of(large, moved)
+
+  prove signed_area(large.start, large.end, moved)
+    == scale * scale * signed_area(small.start, small.end, point)
+}
+
+proof fn scaling_keeps_the_point(
+  small: [Edge],
+  point: Point,
+  large: [Edge],
+  moved: Point,
+  scale: Int,
+) {
+  require scale >= 1, are_scaled(small, large, scale), is_scaled(point, moved, scale)
+  claim is_on_any(small, point) == is_on_any(large, moved)
+  claim crossings(small, point) == crossings(large, moved)
+
+  if small.size > 0 {
+    scaling_keeps_the_side(small[0], point, large[0], moved, scale)
+    scaling_keeps_the_point(small[1..], point, large[1..], moved, scale)
+  }
+}
