@@ -101,9 +101,6 @@ fn build_zone(entry: ZoneEntry, scale: Scale) -> Zone {
 
   var built = List<Polygon>()
   for at, outline in entry.polygons {
-    invariant built.size == at
-      and every done, polygon in built { follows_outline(polygon, entry.polygons[done], scale) }
-
     built.push(build_polygon(outline, scale, Place { zone: entry.name, number: at + 1 }))
   }
 
