@@ -104,25 +104,25 @@ This exits with 4, and puts the verdict beside the chart's heading and these row
 The verdict is Fail if any row fails, Pass if every row passes, and otherwise Undecided.
 
 ## What's proved, and what's tested
-The proofs start once the logs' rows and the JSON files have been read, and stop before anything becomes SVG or CSV. They hold for every input, in any run that finishes.
+The proofs start once the logs' rows and the JSON files have been read, and stop before anything becomes SVG or CSV. They hold for every input, in any run that finishes. Only tests show that a valid input is accepted, and that the results are drawn and listed correctly.
 
 **Inputs**
-- The results come from just the readings and zones that were read, with each log in its own role and unit, and the window that was given.
+- The results come from just the readings and zones that were read, and the window that was given. The meter's log and the reference's are never swapped.
 
 **Pairing**
 - No reading is in more than one pair, and a pair's readings are of one solution and within the window.
 - Two readings that could pair are never both left unpaired. They're only kept apart by a closer pair, or by one that wins the tie.
 
 **Zones**
-- The zones are those of the file, in its order. Each polygon has the border and the inside of the corners written there, and doesn't cross or touch itself. An outline by itself is only refused for that, or for having fewer than three corners.
-- No two zones have the same name once the spaces around each are dropped. That names which do differ are accepted is only tested.
+- The zones are those of the file, in its order. Each polygon has the border and the inside of the corners written there, and doesn't cross or touch itself. The check of a polygon's shape refuses only one that does, or that has fewer than three corners.
+- No two zones have the same name once the spaces around each are dropped.
 - A pair of numbers gets the most serious zone that its exact values are inside or on the border of, and gets no zone only if there's none. That arithmetic can't overflow. "Inside" means that a ray from the point crosses the outline an odd number of times.
-- Every two polygons have passed the overlap check, which runs each time that zones are read. Two that pass have no edges that cross, and neither has a corner inside the other. That the check also finds the overlaps where outlines only touch, as two equal squares do, and that it lets mere neighbors pass, is only tested.
+- Every two polygons have passed the overlap check, which runs each time that zones are read. Two that pass have no edges that cross, and neither has a corner inside the other. Finding any other overlap, such as that of two equal squares, is only tested.
 
 **Units**
 - To convert a log, the readings, corners and bounds are multiplied by whole numbers that bring them all to one unit, at 18 mg/dL to 1 mmol/L. Nothing is rounded, and the rules here for zones, counts and the verdict are about those exact values. That a number too large to convert is refused first is only tested.
 - Multiplying a polygon and a point by the same factor never moves the point in or out of it.
-- The pairs are chosen from the readings as they were read, whatever the units. That a unit doesn't change how they're read is only tested.
+- The pairs are chosen from the readings as they were read, whatever the units.
 - Without the unit options, or when they name the zones' own unit, no number is changed. That the outputs are then the same byte for byte is only tested.
 
 **Counts**
@@ -133,18 +133,19 @@ The proofs start once the logs' rows and the JSON files have been read, and stop
 - Each plotted pair is in just one bias band, the one for its reference value. The mean that a band's line is drawn from is that of meter minus reference, to 9 decimal places.
 
 **The verdict**
-- The criteria are those of the file, in its order, and there's at least one. They're applied to the chart's own pairs and zones, which follow the rules above whatever the criteria and groups are. That `by` doesn't change how the readings are read is only tested.
-- Each criterion has a row for all pairs, first, and just one for each group. A row's three counts are those of the pairs that it covers, and the groups' counts add up to those for all pairs. That the groups are in order of first appearance, with no other rows among them, is only tested.
-- A row has too few just if it has fewer than `min_pairs` plotted pairs. Any other passes just if its percentage would be met, unrounded, however its high or low pairs turned out, and fails just if it couldn't be.
-- The verdict is Pass just if every row passes, and Fail just if one fails. The exit code that's chosen for it is 0, 4 or 5, as above.
+- The criteria are those of the file, in its order, and there's at least one. They're applied to the chart's own pairs and zones, which follow the rules above whatever the criteria and groups are.
+- Each criterion has a row for all pairs, first, and then one for each group that was read. A row's three counts are those of the pairs that it covers, and the groups' counts add up to those for all pairs. That the groups are in order of first appearance, with no other rows among them, is only tested.
+- A row is `too few` if it has fewer than `min_pairs` plotted pairs. Any other passes if its percentage would be met, unrounded, however its high or low pairs turned out. It fails if that couldn't be met, and is otherwise undecided.
+- The verdict is Pass if every row passes, Fail if any fails, and otherwise Undecided. The exit code that's chosen for it is 0, 4 or 5, as above.
 
 **Outputs**
 - No chart, list or verdict is written until all of the inputs have been accepted, and the check that no output is an input has passed.
 - Nor is any written until the system has said that the two logs aren't the same file.
-- The command only succeeds, or exits by its verdict, if the chart was written, and the list and the verdict's rows too if they were asked for.
+- A run only reaches its end if it has tried to write every output that was asked for, and no write reported a failure. That a failed write is noticed, and gives exit 3, is only tested.
 
 These are only tested:
-- Reading the files and the options, including the names of units.
+- Reading the files and the options, including the names of units, and refusing a mix of times with and without offsets.
+- That the unit options and `by` are applied when the files are read, and don't change the readings themselves. The rules above start from the units and groups that come out of that step.
 - The check that no output is an input or another output. test/outputs.py and test/run.sh try it with links and redirections.
 - That one file as both logs is found however it's reached, and is reported first. The same scripts try those ways.
 - The rest of the overlap check, including which way an outline runs. It's compared with a model that works another way, on shapes from the smallest scale to the largest.
