@@ -19,7 +19,7 @@ The example's readings and zones are made up, and aren't a published error grid.
 | `--pairs FILE` | Saves a CSV list of every pair and unpaired reading, with their lines in the logs |
 | `--verdict FILE` | Saves the rows of the verdict as CSV. It needs `--criteria` |
 
-The two logs have to be separate files, though their contents may be the same.
+Each option may be given only once, and `-o` counts as `--out`. The two logs have to be separate files, though their contents may be the same.
 
 It exits with 1 for a mistake in an input, 2 for a wrong option, a file that can't be read or one file given as both logs, and 3 if an output can't be written. Otherwise it exits with 0, unless there are criteria and the verdict is Fail (4) or Undecided (5). Every output is written whatever the verdict.
 

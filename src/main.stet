@@ -226,7 +226,10 @@ fn run(options: Options) -> u8 {
 }
 
 fn main() -> u8 {
-  options = cli.read<Options>("zonechart") catch error { return cli.report(error) }
+  options = cli.read<Options>("zonechart", reject_repeats: true) catch error {
+    return cli.report(error)
+  }
+
   run(options) catch failure {
     io.report(failure.trouble.exit_code, "zonechart: {system.unquoted_line(failure.message)}")
   }

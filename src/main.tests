@@ -535,7 +535,7 @@ test "-o and --out are one option" with scenarios {
   with_tool(() => {
     (first, second) = each(("-o", "--out"), ("--out", "-o"), ("-o", "-o"))
     finished = run_command("{inputs} {first} a.svg {second} b.svg")
-    expect finished.exit_code == 2 and finished.stderr.contains("{second} was given twice")
+    expect finished.exit_code == 2 and finished.stderr.contains("--out was given twice")
     expect read_file("a.svg") is none and read_file("b.svg") is none
   })
 }
