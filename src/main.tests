@@ -196,6 +196,23 @@ test "a mistake in a log names its file and line" with scenarios {
   })
 }
 
+const with_ditto_marks = """
+  solution,time,value,notes
+  S1,2027-01-07 09:00:30,104,new vial
+  S2,2027-01-07 09:20:30,98,"
+  S3,2027-01-07 09:30:30,20,"
+  """
+
+test "ditto marks in either log are a mistake, and don't swallow a reading" with scenarios {
+  with_tool(() => {
+    name = each("m.csv", "r.csv")
+    write_file(name, with_ditto_marks)
+    expect run_command("{inputs} --criteria c.json -o c.svg --pairs p.csv --verdict v.csv")
+      == refusal(1, "{name}: line 3: a quote isn't closed on the line where it opens")
+    expect ["c.svg", "p.csv", "v.csv"].all(output => read_file(output) is none)
+  })
+}
+
 test "a file that's missing is reported" with scenarios {
   with_tool(() => {
     expect run_command(inputs.replace("m.csv", "x")) == refusal(2, "x: no such file or folder")
