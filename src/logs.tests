@@ -145,6 +145,62 @@ test "each row is read once and exactly, with its own line" (rows: List<Row>) {
   expect log_of(text) == expected
 }
 
+// A cell as it's written. Some leave a quote open where a line ends.
+table Note     | text: Str       | is_open: Bool {
+  empty        | ""              | false
+  words        | "new vial"      | false
+  quoted       | `"new, shaken"` | false
+  quoted_ditto | `""""`          | false
+  ditto        | `"`             | true
+  unfinished   | `"new ""vial""` | true
+  two_lines    | "\"new\nvial\"" | true
+  two_cr_lines | "\"new\rvial\"" | true
+  blank_lines  | "\"\r\n\r\n\""  | true
+}
+
+test "each line is one reading, or the log is refused where a cell first runs past its line" (
+  header: Note,
+  rows: List<Note>,
+  column: u8,
+  is_crlf: Bool,
+) {
+  var notes = copy rows, lines = List<Text>()
+  notes.insert(0, header)
+  for at, note in notes {
+    var cells: List<Text> = ["S{at + 1}", "2027-01-07 09:00", "90"]
+    if at == 0 { cells = ["solution", "time", "value"] }
+    cells.insert(column % 4, note.text)
+    lines.push(cells.join(","))
+  }
+
+  text = lines.join(if is_crlf { "\r\n" } else { "\n" })
+  if notes.find_where(note => note.is_open) is some(at) {
+    expect complaint(text) == "line {at + 1}: a quote isn't closed on the line where it opens"
+  } else {
+    readings = parse(text).readings
+    expect readings.size == rows.size
+    for at, reading in readings {
+      expect reading.line == at + 2 and reading.solution == "S{at + 2}"
+    }
+  }
+}
+
+test "a cell can't run past its line in a column that's read, or in a blank row" {
+  row = each(
+    `"S|1",2027-01-07 09:00,90`,
+    `S1,"2027-01-07 09:00|",90`,
+    `S1,2027-01-07 09:00,"|90"`,
+    `,"|",`,
+  )
+  expect complaint("solution,time,value\n\n{row.replace("|", each("\n", "\r\n", "\r"))}")
+    == "line 3: a quote isn't closed on the line where it opens"
+}
+
+test "a quoted cell on one line is read, however long it is" {
+  name = "a, \"b\"".repeat(each(1, 200_000))
+  expect log_of("\"{name.replace(`"`, `""`)}\",2027-01-07 09:00,\"90\"\r\n")[0].solution == name
+}
+
 test "high and low readings have no number" {
   expect value_of(each("HI", "hi", "High", ">600", "> 33.3")) == :high
   expect value_of(each("LO", "Lo", "LOW", "<20")) == :low
