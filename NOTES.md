@@ -19,6 +19,7 @@ None.
 13. Criteria and groups never change which readings pair, or any pair's zone.
 14. Units never change which readings pair.
 15. Unit options that name the zones' own unit change no output.
+16. Every line below a log's header, other than a blank row, is counted as one reading, or the command refuses and writes nothing.
 
 ## Other rules that a user would notice
 - The window is 5 minutes, unless `--window` changes it.
@@ -28,6 +29,7 @@ None.
 - Zones may leave gaps. A pair that's in none is counted in a row of its own, and is part of the total that the shares are taken from.
 - Solutions' names have to match exactly, including their case, once spaces around them are dropped. Column names, HI and LO may be in any case.
 - One bad row, such as an error code or a blank in place of a value, stops the command. A row that's all blank is skipped, even above the header. Any other needs as many cells as the header.
+- A quoted cell with a lone CR in it counts as running over more than one line. Other separators, such as U+2028, don't end a line.
 - The columns solution, time and value, and the one that `by` names, may each be given only once. Other columns may repeat a name.
 - A date with no time of day is refused. Times are read to the microsecond, and finer digits are dropped.
 - Two zones, or two criteria, can't have the same name once the spaces around each are dropped, including tabs and no-break spaces. Case matters, and a name that's accepted is shown as written. Other names that read alike are accepted, such as two that differ by a doubled space inside, or a zone named "Outside every zone".

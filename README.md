@@ -30,6 +30,7 @@ Each is CSV in UTF-8, with these three columns in any order. Other columns are i
     G085,2027-01-05 09:30:10,91.5
     G575,2027-01-05 16:15:15,HI
 
+- Each reading has one line. A cell may be quoted, but one that runs over more than one line is a mistake, even in the header or an ignored column. So a ditto mark has to be written `""""`, as a spreadsheet saves it.
 - A time is an ISO 8601 date and time. Either every time in both logs has an offset, such as `Z` or `+01:00`, or none has.
 - A value is a number in the log's unit, or `HI`, `HIGH`, `LO`, `LOW`, `>600` or `<20`.
 - Of one solution's readings, the two that are closest in time pair first, then the closest two that are left, and so on. A tie goes to the earlier time, and then to the earlier line.

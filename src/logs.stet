@@ -1,6 +1,7 @@
 // Reads an instrument's log, which is CSV with the columns solution, time and value.
 import csv
 import decimal
+import system
 import unicode
 import zone
 import ./amounts { Amount }
@@ -22,6 +23,7 @@ pub data LogError { line: Size, problem: Problem }
 
 pub type Problem =
   | not_csv(csv.ErrorKind)
+  | cell_runs_past_line
   | missing_column(Text)
   | repeated_column(Text)
   | blank_cell(column: Text)
@@ -33,6 +35,7 @@ pub type Problem =
 pub fn LogError.message(self) -> Text {
   reason = match @problem {
     :not_csv(kind) => "{kind.message()}"
+    :cell_runs_past_line => "a quote isn't closed on the line where it opens"
     :missing_column(name) => "the header has no column named {name}"
     :repeated_column(name) => "the header has more than one column named {name}"
     :blank_cell(column) => "the {column} is blank"
@@ -119,34 +122,39 @@ fn parse_row(line: Size, row: [Text], columns: Columns, scale: Scale) -> Reading
   Reading { line, solution, time, value: parse_value(unicode.trim(row[columns.value]), scale) }
 }
 
-// Skips blank rows, which a spreadsheet exports as ",,". Returns false at the end of the log.
-fn next_filled_row(edit rows: csv.Reader) -> Bool {
-  while rows.next() {
-    if not rows.row.all(cell => cell.is_blank()) { return true }
-  }
+// Reads one line as a whole row. CSV would let a quoted cell go on to the next line, and take the
+// reading there with it. Returns false for a blank row, which a spreadsheet exports as ",,".
+fn read_row(edit rows: csv.LineReader, written: Str) -> Bool {
+  outcome = rows.add_line(written)
+  if outcome is :invalid(kind) { fail Problem.not_csv(kind) }
 
-  false
+  // A CR that's left is inside quotes, and ends a line in many editors.
+  if rows.is_mid_row() or written.has('\r') { fail Problem.cell_runs_past_line }
+  outcome is :row and not rows.row.all(cell => cell.is_blank())
 }
 
 // Returns the readings in the order of the file. One bad row fails the whole log, since leaving it
 // out would change the results. The values stay in the log's own unit, but have to fit `scale`.
 pub fn parse(text: Str, by: Str? = none, scale: Scale = 1) -> LogFile {
-  var log = LogFile {}, line: Size = 1
-  {
-    var rows = csv.reader(text, ',')
-    if not next_filled_row(edit rows) { fail Problem.missing_column("solution") }
-    line = rows.line
-    columns = parse_header(rows.row, by)
-    while next_filled_row(edit rows) {
-      line = rows.line
-      log.readings.push(parse_row(line, rows.row, columns, scale))
-      if columns.group is some(at) { log.groups.push(parse_name(rows.row, columns, at)) }
+  var log = LogFile {}, header: Columns? = none, rows = csv.line_reader(',')
+  rows.max_row_bytes = system.no_limit
+  for index, written in text.lines() {
+    line = index + 1
+    {
+      if not read_row(edit rows, written) { continue }
+      if header is some(columns) {
+        log.readings.push(parse_row(line, rows.row, columns, scale))
+        if columns.group is some(at) { log.groups.push(parse_name(rows.row, columns, at)) }
+      } else {
+        header = parse_header(rows.row, by)
+      }
+    } catch problem {
+      fail LogError { line, problem }
     }
-  } catch failure {
-    fail match failure {
-      csv.ParseError(error) => LogError { line: error.line, problem: :not_csv(error.kind) }
-      Problem(problem) => LogError { line, problem }
-    }
+  }
+
+  if header is none {
+    fail LogError { line: 1, problem: :missing_column("solution") }
   }
 
   log
