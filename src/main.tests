@@ -40,6 +40,15 @@ fn refusal(exit_code: u8, message: Str) -> CommandResult {
   CommandResult { exit_code, stderr: "zonechart: {message}\n" }
 }
 
+// Each count is written as "1 of 5".
+fn unjudged(meter: Str, reference: Str) -> Text {
+  "{meter} meter readings and {reference} reference readings have no partner, and weren't judged"
+}
+
+fn unjudged_warning(meter: Str, reference: Str) -> Text {
+  "zonechart: warning: {unjudged(meter, reference)}\n"
+}
+
 // A is within 20% of the reference, up to 600, and B is to each side of it.
 const two_zones = `
   {"unit": "mg/dL", "zones": [
@@ -337,6 +346,48 @@ test "the verdict gives the exit code, once every output is written" with scenar
       and texts_in(picture).starts_with("Meter accuracy|Verdict: {verdict}|")
     expect read_file("p.csv") == read_file("plain.csv")
     expect run_command("{inputs} --criteria c.json -o nowhere/c.svg").exit_code == 3
+  })
+}
+
+const most_in_a = `{"criteria": [{"name": "In A", "zone": "A", "percent": 95}]}`
+
+test "a Pass says that most readings weren't judged" with scenarios {
+  with_tool(() => {
+    write_file("m.csv", log_of("a,09:00:30,104" + " B,09:10:10,LO".repeat(9)))
+    write_file("r.csv", log_of("a,09:00,100" + " b,09:10,400".repeat(9)))
+    write_file("z.json", two_zones)
+    write_file("c.json", most_in_a)
+    expect run_command("{inputs} --criteria c.json -o c.svg --verdict v.csv")
+      == CommandResult { stderr: unjudged_warning("9 of 10", "9 of 10") }
+    expect read_file("v.csv")
+      == "criterion,group,plotted,within,high_or_low,share,result\nIn A,,1,1,0,100.0%,pass\n"
+    expect read_file("c.svg") is some(picture)
+      and texts_in(picture)
+        .replace("&#39;", "'")
+        .contains("|Verdict: Pass|{unjudged("9 of 10", "9 of 10")}|")
+
+    plain = run_command(inputs)
+    expect plain.stderr == "" and not plain.stdout.contains("judged")
+  })
+}
+
+test "a high or low reading is in the warning only if it has no partner" with scenarios {
+  with_tool(() => {
+    write_file("m.csv", log_of("S1,09:00:30,20 S2,09:10:30,HI"))
+    write_file("r.csv", log_of("S1,09:00,400 S2,09:10,590 S3,09:20,HI"))
+    write_file("z.json", two_zones)
+    write_file("c.json", most_in_a)
+    expect run_command("{inputs} --criteria c.json -o c.svg --verdict v.csv")
+      == CommandResult { exit_code: 4, stderr: unjudged_warning("0 of 2", "1 of 3") }
+    expect read_file("v.csv") is some(rows) and rows.ends_with("result\nIn A,,1,0,1,0.0%,fail\n")
+  })
+}
+
+test "a verdict that's saved has its warning, even if the chart is then lost" with scenarios {
+  with_tool(() => {
+    finished = run_command("{inputs} --criteria c.json --verdict v.csv -o nowhere/c.svg")
+    expect finished.exit_code == 3 and read_file("v.csv") is not none
+    expect finished.stderr.starts_with(unjudged_warning("1 of 5", "1 of 5"))
   })
 }
 
