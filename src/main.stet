@@ -9,7 +9,7 @@ import ./judging { Judgment }
 import ./listing
 import ./logs { LogFile }
 import ./pairing
-import ./study { Study }
+import ./study { Study, leaves_a_reading_out }
 import ./units { LogUnits, Scale, Unit }
 import ./verdict_table
 import ./zones { Grid }
@@ -192,6 +192,14 @@ fn run(options: Options) -> u8 {
   // No chart, list or verdict is made from one file that's given as both logs.
   claim before write(_, _) {
     io.is_same_file(options.meter.path(), options.reference.path()) returned false
+  }
+
+  // A verdict that leaves a reading out is never written until a warning has been given.
+  claim before write(_, _) {
+    last read_study(options) returned results
+      and if options.criteria is not none and leaves_a_reading_out(results.study) {
+        Log.line called
+      }
   }
 
   claim never uses files except [files.read, write]

@@ -186,3 +186,11 @@ pub proof fn fate_counts_add_up(study: Study, side: Side) {
   claim Fate.all.sum(fate => study.fates(side).count(found => found == fate))
     == study.log(side).size
 }
+
+pub spec fn leaves_a_reading_out(study: Study) -> Bool {
+  any side in Side.all {
+    any at in 0..study.log(side).size {
+      not pairing.is_paired(pairs_of(study.comparisons), side, at)
+    }
+  }
+}

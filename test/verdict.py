@@ -1,5 +1,5 @@
 #!/usr/bin/env python3
-"""Judges random studies, and compares the CSV, the chart and the exit code with a plain model.
+"""Judges random studies, and compares the CSV, chart, warning and exit code with a plain model.
 
 The model takes the pairs from a run with no criteria, which the run with criteria has to match.
 So does a run with one log or both rewritten in the other unit.
@@ -74,10 +74,11 @@ def expected_cells(criterion, pairs):
 
 
 def run(*options):
-    """Returns the exit code, the list of pairs and the chart."""
+    """Returns the exit code, the list of pairs, the chart and the lines of standard error."""
     files = [f"--{name}={name}" for name in ["meter", "reference", "zones", "pairs", "out"]]
     done = subprocess.run([os.environ["PROGRAM"], *files, *options], capture_output=True, timeout=300)
-    return done.returncode, list(csv.DictReader(open("pairs"))), ElementTree.parse("out").getroot()
+    listed, chart = list(csv.DictReader(open("pairs"))), ElementTree.parse("out").getroot()
+    return done.returncode, listed, chart, done.stderr.decode().splitlines()
 
 
 def check_chart(chart, plain, rows, verdict):
@@ -94,6 +95,20 @@ def check_chart(chart, plain, rows, verdict):
         assert line == [(cell, "normal" if result == "pass" else "bold") for cell in cells], line
 
 
+def expected_warnings(listed):
+    left_out = [row for row in listed if row["outcome"] == "unpaired"]
+    meter, reference = [
+        f"{sum(bool(row[log]) for row in left_out)} of {sum(bool(row[log]) for row in listed)} {log} readings"
+        for log in ["meter", "reference"]
+    ]
+    return [f"{meter} and {reference} have no partner, and weren't judged"] if left_out else []
+
+
+def check_warnings(chart, errors, expected):
+    assert [line for line in errors if "judged" in line] == [f"zonechart: warning: {w}" for w in expected]
+    assert [text.text for text in chart.iter(f"{SVG}text") if "judged" in text.text] == expected
+
+
 def check_converted(code, listed, names):
     """The same study, with these logs in mg/dL, has the same pairs, zones and verdict."""
     def in_mg_dl(cell):
@@ -105,7 +120,7 @@ def check_converted(code, listed, names):
         Path(name).write_text("\n".join(map(",".join, [header, *rows])))
     verdict = Path("verdict").read_text()
     options = [f"--{name}-unit=mg/dL" for name in names]
-    code_again, listed_again, _ = run("--criteria=criteria", "--verdict=converted", *options)
+    code_again, listed_again, _, _ = run("--criteria=criteria", "--verdict=converted", *options)
     assert code_again == code and Path("converted").read_text() == verdict
     assert listed_again == [{**row, **{name: in_mg_dl(row[name]) for name in names}} for row in listed]
 
@@ -114,8 +129,9 @@ def check(size, lots, by):
     meter = write_inputs(size, lots)
     criteria = [random_criterion(at) for at in range(rng.randint(1, 3))]
     Path("criteria").write_text(json.dumps({"criteria": criteria, **({"by": by} if by else {})}))
-    code, listed, plain = run()
+    code, listed, plain, plain_errors = run()
     assert code == 0
+    check_warnings(plain, plain_errors, [])
 
     pairs = [pair for pair in listed if pair["outcome"] != "unpaired"]
     groups = {"": pairs}
@@ -131,10 +147,11 @@ def check(size, lots, by):
     results = {row[-1] for row in rows}
     verdict = "Fail" if "fail" in results else "Pass" if results == {"pass"} else "Undecided"
 
-    code, listed_again, chart = run("--criteria=criteria", "--verdict=verdict")
+    code, listed_again, chart, errors = run("--criteria=criteria", "--verdict=verdict")
     assert code == {"Pass": 0, "Fail": 4, "Undecided": 5}[verdict] and listed_again == listed
     assert list(csv.reader(open("verdict")))[1:] == [list(map(str, row)) for row in rows], criteria
     check_chart(chart, plain, rows, verdict)
+    check_warnings(chart, errors, expected_warnings(listed))
     check_converted(code, listed, next(converted_logs))
     return verdict
 
