@@ -20,6 +20,7 @@ None.
 14. Units never change which readings pair.
 15. Unit options that name the zones' own unit change no output.
 16. Every line below a log's header, other than a blank row, is counted as one reading, or the command refuses and writes nothing.
+17. No verdict leaves out a reading that has no partner without saying how many there are.
 
 ## Other rules that a user would notice
 - The window is 5 minutes, unless `--window` changes it.
@@ -52,7 +53,7 @@ None.
 - Logs that make no pairs still give a chart, with a warning on standard error.
 - In the criteria, a `null`, a number in quotes or a blank `by` is a mistake. `min_pairs` is judged by its value, so 20.0 is a whole number.
 - `by` may be in any case and have spaces around it, and may name `time` or `value` too. The reference's log needn't have that column.
-- A reading with no partner is in no row of the verdict, even if it's high or low.
+- The warning of readings that weren't judged comes before any output is written, so it's given even if one then can't be. Its counts have no commas, and its words stay plural for a count of 1.
 - The criteria are read after the zones and before the logs, and mistakes are reported in that order.
 - One file as both logs is refused before any mistake inside the inputs, however the file is reached. That includes a pipe or a terminal.
 - An input that's refused leaves any earlier outputs as they were.

@@ -104,6 +104,10 @@ This exits with 4, and puts the verdict beside the chart's heading and these row
 
 The verdict is Fail if any row fails, Pass if every row passes, and otherwise Undecided.
 
+A reading with no partner is in no row, even if it's high or low, and doesn't hold back a Pass. If there are any, a warning on standard error, and under the chart's verdict, counts them for both logs:
+
+    9 of 10 meter readings and 9 of 10 reference readings have no partner, and weren't judged
+
 ## What's proved, and what's tested
 The proofs start once the logs' rows and the JSON files have been read, and stop before anything becomes SVG or CSV. They hold for every input, in any run that finishes. Only tests show that a valid input is accepted, and that the results are drawn and listed correctly.
 

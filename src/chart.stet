@@ -10,7 +10,6 @@ import ./verdict_table
 
 const page_width = 1200.0
 const margin = 32.0
-const scatter_area = Rect { left: 120.0, top: 160.0, width: 560.0, height: 560.0 }
 
 const verdict_area = Rect {
   left: page_width - margin - 240.0,
@@ -39,7 +38,12 @@ pub fn draw(study: Study, title: Str, judgment: Judgment? = none) -> Text {
   method = "Readings of the same solution are paired if they're at most {window} apart. "
     + "A point on a border takes the more serious zone."
 
-  count_table = counts.draw(study, scatter_area.right() + 70.0, page_width - margin, 100.0)
+  // A warning takes the line under the verdict, and moves the rest of the page down.
+  warning = if judgment is none { none } else { verdict_table.unjudged_text(study) }
+  shift = if warning is none { 0.0 } else { 26.0 }
+
+  scatter_area = Rect { left: 120.0, top: 160.0 + shift, width: 560.0, height: 560.0 }
+  count_table = counts.draw(study, scatter_area.right() + 70.0, page_width - margin, 100.0 + shift)
   bias_area = Rect {
     left: scatter_area.left,
     top: max(scatter_area.bottom() + 60.0, count_table.bottom) + 70.0,
@@ -51,8 +55,8 @@ pub fn draw(study: Study, title: Str, judgment: Judgment? = none) -> Text {
   var bottom = bias_area.bottom() + bias_panel.footer_height
   var parts: List<Html> = [
     svg.text(margin, 48.0, title, Font { size: 24.0, is_bold: true, room: title_room }),
-    svg.text(margin, 72.0, method, Font { color: svg.faint_ink, room }),
-    svg.heading(margin, 116.0, "Meter against reference"),
+    svg.text(margin, 72.0 + shift, method, Font { color: svg.faint_ink, room }),
+    svg.heading(margin, 116.0 + shift, "Meter against reference"),
     scatter.draw(study, range, scatter_area),
     count_table.drawing,
     svg.heading(margin, bias_area.top - 20.0, "Bias across the measuring range"),
@@ -60,7 +64,12 @@ pub fn draw(study: Study, title: Str, judgment: Judgment? = none) -> Text {
   ]
 
   if study.grid.scales.conversion_text() is some(note) {
-    parts.insert(2, svg.text(margin, 90.0, note, Font { color: svg.faint_ink, room }))
+    parts.insert(2, svg.text(margin, 90.0 + shift, note, Font { color: svg.faint_ink, room }))
+  }
+
+  if warning is some(words) {
+    font = Font { anchor: :end, is_bold: true, room }
+    parts.insert(1, svg.text(verdict_area.right(), verdict_area.bottom() + 20.0, words, font))
   }
 
   if judgment is some(found) {

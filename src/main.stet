@@ -220,6 +220,10 @@ fn run(options: Options) -> u8 {
   refuse_one_file_as_both_logs(options)
   Results { study, judgment } = read_study(options)
   refuse_to_overwrite(options)
+  if judgment is not none and verdict_table.unjudged_text(study) is some(warning) {
+    Log.line("zonechart: warning: {system.unquoted_line(warning)}")
+  }
+
   if options.pairs is some(file) { write(file, listing.to_csv(study)) }
   if (options.verdict, judgment) is (some(file), some(found)) {
     write(file, verdict_table.to_csv(found))

@@ -340,7 +340,7 @@ test "the verdict gives the exit code, once every output is written" with scenar
       each(("50", 0, "Pass"), ("75", 5, "Undecided"), ("76", 4, "Fail"))
     write_file("c.json", half_good.replace("50", percent))
     expect run_command("{inputs} --criteria c.json -o c.svg --pairs p.csv")
-      == CommandResult { exit_code }
+      == CommandResult { exit_code, stderr: unjudged_warning("1 of 5", "1 of 5") }
     expect run_command("{inputs} --pairs plain.csv").exit_code == 0
     expect read_file("c.svg") is some(picture)
       and texts_in(picture).starts_with("Meter accuracy|Verdict: {verdict}|")
@@ -431,13 +431,18 @@ const graded_zones = `
 
 // Runs the command on these inputs, and returns its exit code and the rows of its verdict. Each of
 // the meter's readings ends with its lot.
-fn rows_judged(meter: Str, reference: Str, requirements: Str) -> (Int, List<Text>) {
+fn rows_judged(
+  meter: Str,
+  reference: Str,
+  requirements: Str,
+  stderr: Str = "",
+) -> (Int, List<Text>) {
   write_file("m.csv", log_of(meter).replace("value", "value,Lot"))
   write_file("r.csv", log_of(reference))
   write_file("z.json", graded_zones)
   write_file("c.json", requirements)
   finished = run_command("{inputs} --criteria c.json -o c.svg --verdict v.csv")
-  expect finished == CommandResult { exit_code: finished.exit_code }
+  expect finished == CommandResult { exit_code: finished.exit_code, stderr }
   saved = read_file("v.csv") else panic("there's no verdict")
   expect saved.lines()[0] == "criterion,group,plotted,within,high_or_low,share,result"
   (finished.exit_code, saved.lines()[1..].map(line => "{line}"))
@@ -484,7 +489,7 @@ test "each lot is judged by itself, even one with no pair" with scenarios {
         {"name": "Any zone", "zone": "C", "percent": 60}
       ]}
       `
-    expect rows_judged(meter, reference, requirements)
+    expect rows_judged(meter, reference, requirements, unjudged_warning("1 of 8", "0 of 7"))
       == (
         4,
         [
@@ -516,7 +521,7 @@ test "high or low pairs can leave a row undecided" with scenarios {
         {"name": "Enough pairs", "zone": "A", "percent": 60, "min_pairs": 4}
       ]}
       `
-    expect rows_judged(meter, reference, requirements)
+    expect rows_judged(meter, reference, requirements, unjudged_warning("1 of 6", "0 of 5"))
       == (
         5,
         [
@@ -563,7 +568,7 @@ test "the groups may be the solutions" with scenarios {
         {"name": "A or B", "zone": "B", "percent": 60, "min_pairs": 2}
       ]}
       `
-    expect rows_judged(meter, reference, requirements)
+    expect rows_judged(meter, reference, requirements, unjudged_warning("0 of 3", "1 of 4"))
       == (
         5,
         [

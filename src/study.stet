@@ -5,7 +5,7 @@ import ./geometry { Point }
 import ./groups { Side }
 import ./logs { Reading, Value }
 import ./pairing {
-  Pair, are_all_allowed, misses_no_pair, puts_closest_first, uses_no_reading_twice,
+  Pair, are_all_allowed, is_paired, misses_no_pair, puts_closest_first, uses_no_reading_twice,
 }
 import ./units
 import ./zones { Grid, is_zone_of }
@@ -189,8 +189,15 @@ pub proof fn fate_counts_add_up(study: Study, side: Side) {
 
 pub spec fn leaves_a_reading_out(study: Study) -> Bool {
   any side in Side.all {
-    any at in 0..study.log(side).size {
-      not pairing.is_paired(pairs_of(study.comparisons), side, at)
-    }
+    any at in 0..study.log(side).size { not is_paired(pairs_of(study.comparisons), side, at) }
   }
+}
+
+// Unlike the fate :unpaired, this takes in high and low readings.
+pub fn Study.count_without_partner(self, side: Side) -> Int {
+  claim result
+    == range_list(0, @log(side).size).count(at => not is_paired(pairs_of(@comparisons), side, at))
+
+  proof count_left_out(pairs_of(@comparisons), side, @log(side).size)
+  @log(side).size - @comparisons.size
 }

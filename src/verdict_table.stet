@@ -1,9 +1,10 @@
-// The verdict's rows, as CSV and as a table on the chart.
+// The verdict's rows, as CSV and as a table on the chart, and the warning of what they leave out.
 import csv
 import ./amounts
 import ./counts { Column }
 import ./criteria { Criterion }
 import ./judging { Judgment, Row }
+import ./study { Study, leaves_a_reading_out }
 import ./svg { Font, Rect }
 import ./zones { Grid }
 
@@ -40,6 +41,16 @@ pub fn to_csv(judgment: Judgment) -> Text {
   }
 
   out.take_text()
+}
+
+pub fn unjudged_text(study: Study) -> Text? {
+  claim (result is not none) == leaves_a_reading_out(study)
+
+  meter = study.count_without_partner(:meter)
+  reference = study.count_without_partner(:reference)
+  if meter == 0 and reference == 0 { return none }
+  "{meter} of {study.meter.size} meter readings and {reference} of {study.reference.size} "
+    + "reference readings have no partner, and weren't judged"
 }
 
 fn range_text(criterion: Criterion, unit: Str) -> Text {
