@@ -1,4 +1,4 @@
-import ./samples { study_of, texts_in }
+import ./samples { labels_in, study_of, texts_in }
 import ./shapes { three_zones }
 
 fn drawn(study: Study) -> Column { draw(study, 0.0, 420.0, 0.0) }
@@ -39,4 +39,13 @@ test "a long name or meaning wraps, and makes the table taller" {
   wordy = drawn(study_of("", three_zones.replace(each("Good", "Within 20%"), "word ".repeat(40))))
   expect wordy.drawing.text().count("word") == 40
   expect wordy.bottom > drawn(study_of("")).bottom + 3.0 * line_height
+}
+
+test "a meaning in Japanese runs over several lines, at the usual size" {
+  meaning = "臨床的に正確であり治療の判断に影響を与えない範囲の誤差を示す領域です。"
+    + "基準値との差が十五パーセント以内のものを含みます。"
+  picture = drawn(study_of("", three_zones.replace("Within 20%", meaning))).drawing.text()
+  lines = labels_in(picture).filter(label => meaning.contains(label.words))
+  expect lines.map(line => line.size) == [12.0, 12.0, 12.0, 12.0]
+  expect lines.map(line => line.words).join("") == meaning
 }

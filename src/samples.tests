@@ -54,3 +54,20 @@ pub fn texts_in(picture: Str) -> Text {
     .map(piece => piece.cut_last('>').1 else panic("a tag comes first"))
     .join("|")
 }
+
+// A text element of an SVG.
+pub data Label { x: F64, y: F64, size: F64, words: Text }
+
+fn attribute(element: Str, name: Str) -> F64 {
+  rest = element.cut_text(" {name}='").1 else panic("there's no {name}")
+  rest.cut('\'').0.to_float() else panic("{name} isn't a number")
+}
+
+pub fn labels_in(picture: Str) -> List<Label> {
+  picture.lines().filter(line => line.starts_with("<text")).map(element => Label {
+    x: attribute(element, "x"),
+    y: attribute(element, "y"),
+    size: attribute(element, "font-size"),
+    words: texts_in(element),
+  })
+}

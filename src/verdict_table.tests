@@ -1,5 +1,5 @@
 import ./criteria
-import ./samples { study_of, texts_in }
+import ./samples { labels_in, study_of, texts_in }
 
 // `fields` are those of one criterion, in JSON.
 fn judgment_of(words: Str, fields: Str, groups: [Text] = []) -> Judgment {
@@ -57,4 +57,12 @@ test "a long name or group wraps, and makes the table taller" {
   wordy = drawn(judgment_of("90,90", in_good.replace("In Good", name), [group]))
   expect wordy.drawing.text().count("word") == 100
   expect wordy.bottom > drawn(judgment_of("90,90", in_good, ["L1"])).bottom + 40.0
+}
+
+test "a lot of 203 letters and digits runs over several lines, at the usual size" {
+  lot = "Lot2027".repeat(29)
+  picture = drawn(judgment_of("90,90", in_good, [lot])).drawing.text()
+  lines = labels_in(picture).filter(label => label.x == 2.0 * indent)
+  expect lines.map(line => line.size) == [13.0, 13.0, 13.0, 13.0]
+  expect lines.map(line => line.words).join("") == lot
 }
