@@ -1,5 +1,6 @@
 // The count table: the pairs in each zone, and what became of every reading.
 import markup
+import extra/ucd/breaks
 import unicode/wrapping
 import ./groups { Side }
 import ./palette
@@ -105,9 +106,20 @@ fn reading_table(study: Study) -> Table {
 // The space for the table, which grows downward as it's drawn.
 pub data Column { left: F64, right: F64, bottom: F64, drawing: Html = "" }
 
+// Breaks at spaces where that's enough. A line that's still too wide is broken where Unicode
+// allows, or else between any two characters that a person sees.
+fn wrap(text: Str, font: Font) -> List<Text> {
+  wrapping.at_spaces(text, font.room, words => font.width_of(words)).flat_map(line => {
+    if font.safe_width_of(line) <= font.room { return List.filled(1, line) }
+    breaks
+      .wrap_with_measure(line, font.room, part => font.safe_width_of(part))
+      .map(row => "{row.text}")
+  })
+}
+
 pub fn Column.add_wrapped(edit self, left: F64, text: Str, font: Font) {
   if text.is_blank() { return }
-  for line in wrapping.at_spaces(text, font.room, words => font.width_of(words)) {
+  for line in wrap(text, font) {
     @drawing.add(svg.text(left, @bottom + first_baseline, line, font))
     @bottom += line_height
   }

@@ -28,8 +28,28 @@ pub data Font {
 // A generous estimate, since the viewer chooses the typeface.
 pub fn Font.width_of(self, words: Str) -> F64 {
   capitals = words.bytes.count(byte => byte is 'A'..='Z' | '%')
-  ems = 0.56 * F64(unicode.display_width(words)) + 0.2 * F64(capitals)
+  columns = unicode.display_width(words) - words.count("\u{ad}")  // A soft hyphen isn't drawn.
+  ems = 0.56 * F64(columns) + 0.2 * F64(capitals)
   ems * @size * if @is_bold { 1.08 } else { 1.0 }
+}
+
+fn is_broad(c: Char) -> Bool {
+  c is 'M' | 'W' | 'm' | 'w' | '@' | '%' or (c > '\u{7f}' and unicode.is_upper(c))
+}
+
+fn is_narrow(c: Char) -> Bool {
+  c is 'I' | 'f' | 'i' | 'j' | 'l' | 'r' | 't' | ' ' | '.' | ','
+}
+
+// `width_of` counts on narrow letters to make up for the broad ones, as they do in prose. This also
+// allows for a code, such as a lot's name, in which they don't.
+pub fn Font.safe_width_of(self, words: Str) -> F64 {
+  var extra_ems = 0.0
+  for c in words.chars {
+    if is_broad(c) { extra_ems += 0.46 } else if is_narrow(c) { extra_ems -= 0.22 }
+  }
+
+  @width_of(words) + max(extra_ems, 0.0) * @size
 }
 
 fn px(length: F64) -> Text { length.to_fixed(2).without_trailing_zeros() }
