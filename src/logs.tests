@@ -105,6 +105,23 @@ test "groups come from a column that's found as the others are, and change no re
   expect parse(text, "solution") == LogFile { ..plain, groups: ["S1", "S2"] }
 }
 
+// All that Unicode calls white space, except for the two that end a line.
+const spaces = " \t\u{b}\u{c}\u{85}\u{a0}\u{1680}\u{2000}\u{2001}\u{2002}\u{2003}\u{2004}\u{2005}"
+  + "\u{2006}\u{2007}\u{2008}\u{2009}\u{200a}\u{2028}\u{2029}\u{202f}\u{205f}\u{3000}"
+
+test "any space may be around a cell or a column's name, or after > or <" {
+  space = "{each(spaces.char_list())}"
+  text = """
+    _solution_,_time_,_value_,_lot_
+    _S1_,_2027-01-07 09:00_,_>_600_,_L1_
+    _S2_,_2027-01-07 09:00_,_<_20_,_L2_
+    """
+  expect parse(text.replace("_", each(space[..], "")), "_lot_".replace("_", each(space[..], "")))
+    == parse(text.replace("_", ""), "lot")
+  expect complaint("solution,time,value,value{space}")
+    == "line 1: the header has more than one column named value"
+}
+
 test "the groups' column can't be missing, repeated or blank, if it's asked for" {
   (rest, message) = each(
     ("", "line 1: the header has no column named lot"),

@@ -580,6 +580,31 @@ test "the groups may be the solutions" with scenarios {
   })
 }
 
+test "no-break spaces hide no column, and no high reading" with scenarios {
+  with_tool(() => {
+    meter = """
+      solution\u{a0},time,value,\u{a0}Lot
+      S1,2027-01-07 09:00:30,104,L1
+      S2,2027-01-07 09:10:30,>\u{a0}600,L1
+      """
+    write_file("m.csv", meter)
+    write_file(
+      "r.csv",
+      log_of("S1,09:00,100 S2,09:10,590").replace("time,value", "\u{a0}time,value\u{a0}"),
+    )
+    write_file("z.json", two_zones)
+    write_file("c.json", most_in_a.replace("]", "], \"by\": \"lot\u{a0}\""))
+    expect run_command("{inputs} --criteria c.json -o c.svg --verdict v.csv")
+      == CommandResult { exit_code: 5 }
+    expect read_file("v.csv") == """
+      criterion,group,plotted,within,high_or_low,share,result
+      In A,,1,1,1,100.0%,undecided
+      In A,L1,1,1,1,100.0%,undecided
+
+      """
+  })
+}
+
 test "a second day's logs are refused, and don't replace the first" with scenarios {
   with_tool(() => {
     write_file("m.csv", log_of("S1,09:00:30,20"))
