@@ -29,6 +29,7 @@ None.
 - An overlap is an error, even between two polygons of one zone.
 - Zones may leave gaps. A pair that's in none is counted in a row of its own, and is part of the total that the shares are taken from.
 - Solutions' names have to match exactly, including their case, once spaces around them are dropped. Column names, HI and LO may be in any case.
+- Any Unicode space, including a no-break one, is dropped from around a cell, a column's name or `by`, and from after the sign in `> 600` or `< 20`. So two columns whose names differ only by such a space have the same name.
 - One bad row, such as an error code or a blank in place of a value, stops the command. A row that's all blank is skipped, even above the header. Any other needs as many cells as the header.
 - A quoted cell with a lone CR in it counts as running over more than one line. Other separators, such as U+2028, don't end a line.
 - The columns solution, time and value, and the one that `by` names, may each be given only once. Other columns may repeat a name.

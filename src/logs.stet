@@ -74,7 +74,7 @@ fn parse_value(cell: Str, scale: Scale) -> Value {
 fn is_number(text: Str) -> Bool { decimal.split(text) is not none }
 
 fn is_bound(cell: Str, sign: Str) -> Bool {
-  cell.strip_prefix(sign) is some(bound) and is_number(bound.trim())
+  cell.strip_prefix(sign) is some(bound) and is_number(unicode.trim(bound))
 }
 
 fn parse_time(cell: Str) -> Time? {
@@ -88,7 +88,7 @@ fn parse_time(cell: Str) -> Time? {
 
 data Columns { names: List<Text>, solution: Size, time: Size, value: Size, group: Size? }
 
-fn column_name(written: Str) -> Text { unicode.lower(written.trim()) }
+fn column_name(written: Str) -> Text { unicode.lower(unicode.trim(written)) }
 
 fn find_column(names: [Text], wanted: Str) -> Size {
   if names.count(name => name == wanted) > 1 { fail Problem.repeated_column(wanted) }

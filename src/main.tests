@@ -584,8 +584,8 @@ test "no-break spaces hide no column, and no high reading" with scenarios {
   with_tool(() => {
     meter = """
       solution\u{a0},time,value,\u{a0}Lot
-      S1,2027-01-07 09:00:30,104,L1
-      S2,2027-01-07 09:10:30,>\u{a0}600,L1
+      S1,2027-01-05 09:00:30,104,L1
+      S2,2027-01-05 09:10:30,>\u{a0}600,L1
       """
     write_file("m.csv", meter)
     write_file(
