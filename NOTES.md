@@ -33,10 +33,10 @@ None.
 - One bad row, such as an error code or a blank in place of a value, stops the command. A row that's all blank is skipped, even above the header. Any other needs as many cells as the header.
 - A quoted cell with a lone CR in it counts as running over more than one line. Other separators, such as U+2028, don't end a line.
 - The columns solution, time and value, and the one that `by` names, may each be given only once. Other columns may repeat a name.
-- A date with no time of day is refused. Times are read to the microsecond, and finer digits are dropped.
+- A date with no time of day is refused. Times are read to the microsecond, so a seventh, eighth or ninth decimal place is dropped.
 - Two zones, or two criteria, can't have the same name once the spaces around each are dropped, including tabs and no-break spaces. Case matters, and a name that's accepted is shown as written. Other names that read alike are accepted, such as two that differ by a doubled space inside, or a zone named "Outside every zone".
 - Times without offsets are compared as written, with no allowance for a change of the clocks.
-- Rows that repeat are replicates, and each needs its own partner.
+- Each row that repeats another needs its own partner.
 - Negative values are accepted, since an instrument can report one for a blank solution.
 - Without `--meter-unit` or `--reference-unit`, the zones' unit may be anything, and is only a label. The axes always show it as written.
 - An option's unit can't have spaces around it, though the zones' can.

@@ -108,6 +108,13 @@ A reading with no partner is in no row, even if it's high or low, and doesn't ho
 
     9 of 10 meter readings and 9 of 10 reference readings have no partner, and weren't judged
 
+## Limits
+- A time may have nine decimal places at most.
+- Repeated rows count as replicates, and a log that's cut short inside its last value isn't noticed.
+- A forgotten unit option isn't noticed, nor are zones listed in reverse, and `"percent": 0.95` means 0.95%. Each can pass a bad meter.
+- Only the list of pairs shows LO against HI.
+- A rounded share can read 95.0% and still fail 95%.
+
 ## What's proved, and what's tested
 The proofs start once the logs' rows and the JSON files have been read, and stop before anything becomes SVG or CSV. They hold for every input, in any run that finishes. Only tests show that a valid input is accepted, and that the results are drawn and listed correctly.
 

@@ -235,6 +235,11 @@ test "a time needs both a real date and a time of day" {
   expect time_of(cell) fails LogError { line: 2, problem: :bad_time(_) }
 }
 
+test "a time may have nine decimal places at most" {
+  expect time_of("2027-01-07 09:00:00.123456789") == time_of("2027-01-07 09:00:00.123456")
+  expect time_of("2027-01-07 09:00:00.1234567891") fails LogError { line: 2, problem: :bad_time(_) }
+}
+
 test "a value is never guessed or rounded" {
   expect value_of(
     each("", "E-3", ">", "100 mg/dL", "inf", "Hct", "low battery", ">max", "<<5")
