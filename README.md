@@ -149,6 +149,7 @@ The proofs start once the logs' rows and the JSON files have been read, and stop
 - Each criterion has a row for all pairs, first, and then one for each group that was read. A row's three counts are those of the pairs that it covers, and the groups' counts add up to those for all pairs. That the groups are in order of first appearance, with no other rows among them, is only tested.
 - A row is `too few` if it has fewer than `min_pairs` plotted pairs. Any other passes if its percentage would be met, unrounded, however its high or low pairs turned out. It fails if that couldn't be met, and is otherwise undecided.
 - The verdict is Pass if every row passes, Fail if any fails, and otherwise Undecided. The exit code that's chosen for it is 0, 4 or 5, as above.
+- With criteria, if any reading has no partner, no output is written until a line has been sent to standard error. The counts that are worked out for that warning are of just the readings that are in no pair. That the line says so, and that the chart does too, is only tested.
 
 **Outputs**
 - No chart, list or verdict is written until all of the inputs have been accepted, and the check that no output is an input has passed.
@@ -156,14 +157,16 @@ The proofs start once the logs' rows and the JSON files have been read, and stop
 - A run only reaches its end if it has tried to write every output that was asked for, and no write reported a failure. That a failed write is noticed, and gives exit 3, is only tested.
 
 These are only tested:
-- Reading the files and the options, including the names of units, and refusing a mix of times with and without offsets.
+- Reading the files and the options, including the names of units, and refusing an option that's given twice or a mix of times with and without offsets.
+- That each line below a log's header is one reading or a blank row, or else the log is refused. That's tried on generated logs with open and closed quotes.
 - That the unit options and `by` are applied when the files are read, and don't change the readings themselves. The rules above start from the units and groups that come out of that step.
 - The check that no output is an input or another output. test/outputs.py and test/run.sh try it with links and redirections.
 - That one file as both logs is found however it's reached, and is reported first. The same scripts try those ways.
 - The rest of the overlap check, including which way an outline runs. It's compared with a model that works another way, on shapes from the smallest scale to the largest.
 - The drawing, the wording of the table's rows, the shares, and the printed figures for bias. test/chart.py reads random charts by their own axes and key, and compares the marks, colors and figures with exact fractions. Half of them have converted logs, to check that the ticks and figures are in the zones' unit.
+- That text in the chart's tables wraps at its usual size, with nothing lost. Its width is an estimate, since the viewer chooses the typeface.
 - Writing the rows of `--pairs` as CSV, which is read back for generated logs.
-- Writing the verdict as CSV and on the chart. test/verdict.py compares both, and the exit code, with a plain model, on random studies and on one with 100,000 readings in 5,000 lots. It then judges each again with a log, or both, in the other unit.
+- Writing the verdict as CSV and on the chart. test/verdict.py compares both, the warning and the exit code with a plain model, on random studies and on one with 100,000 readings in 5,000 lots. It then judges each again with a log, or both, in the other unit.
 - Large inputs. test/large.py checks the built program's zones and counts for 100,000 pairs against exact fractions, with and without conversion.
 
 The longer lemmas are in src/proofs/, and `stet prove --list-claims` lists what's claimed.
