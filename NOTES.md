@@ -51,7 +51,7 @@ None.
 - Bias is the meter's value minus the reference. Its bands lie between the ticks of that panel's reference axis, and a pair on a tick is in the band above, except at the top.
 - A band's percentage is its mean bias over its mean reference value, and its SD is the sample standard deviation.
 - A zone's name is left off a polygon that it doesn't fit in. The count table is the key to the colors.
-- Text in the chart's tables keeps its size, and wraps at spaces. A word that's too wide runs over several lines, with no hyphen added, and no character split from its accent. The heading and the axes' labels shrink to fit instead.
+- Text in the chart's tables keeps its size, and wraps at spaces. A word that's too wide runs over several lines, with no hyphen added, and no character split from its accent. A line may then begin with punctuation. The heading and the axes' labels shrink to fit instead.
 - Logs that make no pairs still give a chart, with a warning on standard error.
 - In the criteria, a `null`, a number in quotes or a blank `by` is a mistake. `min_pairs` is judged by its value, so 20.0 is a whole number.
 - `by` may be in any case and have spaces around it, and may name `time` or `value` too. The reference's log needn't have that column.

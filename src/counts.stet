@@ -1,6 +1,6 @@
 // The count table: the pairs in each zone, and what became of every reading.
 import markup
-import extra/ucd/breaks
+import unicode
 import unicode/wrapping
 import ./groups { Side }
 import ./palette
@@ -106,15 +106,33 @@ fn reading_table(study: Study) -> Table {
 // The space for the table, which grows downward as it's drawn.
 pub data Column { left: F64, right: F64, bottom: F64, drawing: Html = "" }
 
-// Breaks at spaces where that's enough. A line that's still too wide is broken where Unicode
-// allows, or else between any two characters that a person sees.
+// Breaks a line that's too wide between the characters that a person sees, so each keeps its
+// accents.
+fn break_to_fit(line: Str, font: Font) -> List<Text> {
+  if font.safe_width_of(line) <= font.room { return [line] }
+  var lines = List<Text>(), filled = 0.0
+  for character in unicode.graphemes(line) {
+    width = font.safe_width_of(character)
+    if lines.is_empty() or filled + width > font.room {
+      lines.push("")
+      filled = 0.0
+    }
+
+    lines[lines.size - 1].add(character)
+    filled += width
+  }
+
+  lines
+}
+
+// Prose fits by the usual estimate. Other text is measured with more care, and a word is broken
+// only if it's wider than a line.
 fn wrap(text: Str, font: Font) -> List<Text> {
-  wrapping.at_spaces(text, font.room, words => font.width_of(words)).flat_map(line => {
-    if font.safe_width_of(line) <= font.room { return List.filled(1, line) }
-    breaks
-      .wrap_with_measure(line, font.room, part => font.safe_width_of(part))
-      .map(row => "{row.text}")
-  })
+  lines = wrapping.at_spaces(text, font.room, word => font.width_of(word))
+  if lines.all(line => font.safe_width_of(line) <= font.room) { return lines }
+  wrapping
+    .at_spaces(text, font.room, word => font.safe_width_of(word))
+    .flat_map(line => break_to_fit(line, font))
 }
 
 pub fn Column.add_wrapped(edit self, left: F64, text: Str, font: Font) {

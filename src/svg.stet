@@ -28,8 +28,7 @@ pub data Font {
 // A generous estimate, since the viewer chooses the typeface.
 pub fn Font.width_of(self, words: Str) -> F64 {
   capitals = words.bytes.count(byte => byte is 'A'..='Z' | '%')
-  columns = unicode.display_width(words) - words.count("\u{ad}")  // A soft hyphen isn't drawn.
-  ems = 0.56 * F64(columns) + 0.2 * F64(capitals)
+  ems = 0.56 * F64(unicode.display_width(words)) + 0.2 * F64(capitals)
   ems * @size * if @is_bold { 1.08 } else { 1.0 }
 }
 
