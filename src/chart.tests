@@ -1,12 +1,7 @@
-import ./samples { study_of, texts_in }
+import ./pictures { layer, texts_in }
+import ./samples { study_of }
 import ./shapes { molar_zones, three_zones }
 import ./units { LogUnits }
-
-// Returns the lines of the group with this id.
-fn layer(picture: Str, id: Str) -> List<Text> {
-  rest = picture.cut_text("<g id='{id}'").1 else panic("there's no layer named {id}")
-  rest.cut_text("</g>").0.lines()[1..].map(line => "{line}")
-}
 
 // With `three_zones`, both axes run from 0 to 240, so 3 units are 7 pixels.
 test "a pair is drawn with its reference across and its meter reading up" {

@@ -1,5 +1,6 @@
 import unicode
-import ./samples { labels_in, study_of, texts_in }
+import ./pictures { labels_in, texts_in }
+import ./samples { study_of }
 import ./shapes { three_zones }
 
 fn drawn(study: Study) -> Column { draw(study, 0.0, 420.0, 0.0) }

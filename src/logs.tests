@@ -1,10 +1,10 @@
 import time
 
-fn log_of(rows: Str) -> List<Reading> { parse("solution,time,value\n{rows}").readings }
+fn readings_in(rows: Str) -> List<Reading> { parse("solution,time,value\n{rows}").readings }
 
-fn value_of(cell: Str) -> Value { log_of("S1,2027-01-07 09:00,{cell}")[0].value }
+fn value_of(cell: Str) -> Value { readings_in("S1,2027-01-07 09:00,{cell}")[0].value }
 
-fn time_of(cell: Str) -> Time { log_of("S1,{cell},100")[0].time }
+fn time_of(cell: Str) -> Time { readings_in("S1,{cell},100")[0].time }
 
 fn complaint(text: Str, by: Str? = none) -> Text {
   _ = parse(text, by) catch error { return error.message() }
@@ -19,7 +19,7 @@ test "columns are found by name, and blank rows are skipped" {
     == [(4, "S1", "5.5")]
 }
 
-test "a line of spaces is skipped" { expect log_of("S1,2027-01-07 09:00,90\n \n").size == 1 }
+test "a line of spaces is skipped" { expect readings_in("S1,2027-01-07 09:00,90\n \n").size == 1 }
 
 test "a blank row above the header is skipped" {
   expect complaint(",,\nsolution,time,value") == "accepted"
@@ -48,7 +48,7 @@ test "blank rows change nothing but the numbers of the lines" (
   row = "S1,2027-01-07 09:00,90\n"
   text = "{blank_lines(above)}solution,time,value\n{blank_lines(between)}{row}{blank_lines(below)}"
   line = above.size + between.size + 2
-  expect parse(text).readings == [Reading { ..log_of(row)[0], line }]
+  expect parse(text).readings == [Reading { ..readings_in(row)[0], line }]
   expect complaint(text.replace("90", "?")).starts_with("line {line}:")
   expect complaint(text.replace("value", "?")).starts_with("line {above.size + 1}:")
 }
@@ -78,7 +78,7 @@ test "other columns change nothing, wherever they are" (others: List<(u8, OtherC
 
   header = columns.map(column => column.0).join(",")
   row = columns.map(column => column.1).join(",")
-  expect parse("{header}\n{row}").readings == log_of("S1,2027-01-07 09:00,90")
+  expect parse("{header}\n{row}").readings == readings_in("S1,2027-01-07 09:00,90")
 }
 
 test "a column that's needed can't be given twice" {
@@ -93,7 +93,7 @@ test "a row that's short is refused, even if it has the three cells" {
 }
 
 test "a solution keeps its case and its inner spaces, and loses those around it" {
-  expect log_of("\u{a0}Lot 7b\t,2027-01-07 09:00,1")[0].solution == "Lot 7b"
+  expect readings_in("\u{a0}Lot 7b\t,2027-01-07 09:00,1")[0].solution == "Lot 7b"
 }
 
 test "groups come from a column that's found as the others are, and change no reading" {
@@ -159,7 +159,7 @@ test "each row is read once and exactly, with its own line" (rows: List<Row>) {
     }
   }
 
-  expect log_of(text) == expected
+  expect readings_in(text) == expected
 }
 
 // A cell as it's written. Some leave a quote open where a line ends.
@@ -215,7 +215,8 @@ test "a cell can't run past its line in a column that's read, or in a blank row"
 
 test "a quoted cell on one line is read, however long it is" {
   name = "a, \"b\"".repeat(each(1, 200_000))
-  expect log_of("\"{name.replace(`"`, `""`)}\",2027-01-07 09:00,\"90\"\r\n")[0].solution == name
+  expect readings_in("\"{name.replace(`"`, `""`)}\",2027-01-07 09:00,\"90\"\r\n")[0].solution
+    == name
 }
 
 test "high and low readings have no number" {
@@ -255,7 +256,7 @@ test "a mistake is reported with its line" {
   expect complaint("") == "line 1: the header has no column named solution"
   expect complaint("solution,time\n") == "line 1: the header has no column named value"
   expect complaint("solution,time,value\n\n ,2027-01-07 09:00,1") == "line 3: the solution is blank"
-  expect log_of("S1,2027-01-07 09:00,5,5") fails LogError {
+  expect readings_in("S1,2027-01-07 09:00,5,5") fails LogError {
     line: 2,
     problem: :not_csv(:wrong_cell_count),
   }

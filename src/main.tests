@@ -1,6 +1,6 @@
 // These tests run the real main on a simulated machine.
 import server/scenarios { CommandResult, read_file, run_command, write_file }
-import ./samples { texts_in }
+import ./pictures { layer, text_between, texts_in }
 import ./shapes { three_zones }
 
 const meter_log = """
@@ -78,9 +78,7 @@ fn rows_listed(meter: Str, reference: Str, grid: Str = two_zones, options: Str =
 }
 
 fn dots_with(options: Str) -> Int {
-  picture = run_command("{inputs} {options}").stdout
-  rest = picture.cut_text("<g id='pairs'").1 else panic("there's no chart")
-  rest.cut_text("</g>").0.count("<circle")
+  layer(run_command("{inputs} {options}").stdout, "pairs").count(dot => dot.starts_with("<circle"))
 }
 
 test "the window decides which readings pair" with scenarios {
@@ -287,23 +285,16 @@ test "logs that make no pairs give a chart and a warning" with scenarios {
   })
 }
 
-// Returns the cells of a row of figures under the bias panel of c.svg, given its label and the
-// next.
+// Returns the texts of the bias panel in c.svg that lie between two of its labels.
 fn figures_between(label: Str, next: Str) -> Text {
   shown = texts_in(read_file("c.svg") else panic("there's no chart"))
-  figures = shown.cut_text("|Meter − reference").1 else panic("there's no bias panel")
-  rest = figures.cut_text("|{label}|").1 else panic("there's no row named {label}")
-  rest.cut_text("|{next}|").0
+  panel = shown.cut_text("|Bias across the measuring range").1 else panic("there's no bias panel")
+  text_between(panel, "|{label}|", "|{next}|")
 }
 
+fn band_edges() -> Text { figures_between("Mean bias of a band", "Reference (mg/dL)") }
 fn band_sizes() -> Text { figures_between("Pairs", "Mean bias") }
 fn band_means() -> Text { figures_between("Mean bias", "% of reference") }
-
-fn band_edges() -> Text {
-  shown = texts_in(read_file("c.svg") else panic("there's no chart"))
-  rest = shown.cut_text("|Mean bias of a band|").1 else panic("there's no bias panel")
-  rest.cut_text("|Reference").0
-}
 
 test "a wild meter reading, or a pair with a HI, doesn't stretch the bias bands" with scenarios {
   with_tool(() => {

@@ -1,5 +1,6 @@
 import ./criteria
-import ./samples { labels_in, study_of, texts_in }
+import ./pictures { labels_in, texts_in }
+import ./samples { study_of }
 
 // `fields` are those of one criterion, in JSON.
 fn judgment_of(words: Str, fields: Str, groups: [Text] = []) -> Judgment {
