@@ -1,7 +1,7 @@
 // These tests run the real main on a simulated machine.
 import server/scenarios { CommandResult, read_file, run_command, write_file }
 import ./pictures { layer, text_between, texts_in }
-import ./shapes { three_zones }
+import ./shapes { graded_zones, three_zones, two_molar_zones, two_zones }
 
 const meter_log = """
   solution,time,value
@@ -49,14 +49,6 @@ fn unjudged_warning(meter: Str, reference: Str) -> Text {
   "zonechart: warning: {unjudged(meter, reference)}\n"
 }
 
-// A is within 20% of the reference, up to 600, and B is to each side of it.
-const two_zones = `
-  {"unit": "mg/dL", "zones": [
-    {"name": "A", "polygons": [[[0, 0], [600, 480], [600, 720]]]},
-    {"name": "B", "polygons": [[[0, 0], [600, 0], [600, 480]], [[0, 0], [600, 720], [0, 720]]]}
-  ]}
-  `
-
 // Each word is a reading, such as "G100,09:00,104".
 fn log_of(words: Str) -> Text {
   rows = words.words().map(word => {
@@ -67,11 +59,24 @@ fn log_of(words: Str) -> Text {
   "solution,time,value\n{rows.join("")}"
 }
 
+const most_in_a = `{"criteria": [{"name": "In A", "zone": "A", "percent": 95}]}`
+
+// Replaces all four of the files that `with_tool` starts with.
+fn write_inputs(
+  meter: [u8],
+  reference: [u8],
+  grid: [u8] = two_zones,
+  requirements: [u8] = most_in_a,
+) {
+  write_file("m.csv", meter)
+  write_file("r.csv", reference)
+  write_file("z.json", grid)
+  write_file("c.json", requirements)
+}
+
 // Runs the command on these inputs, and returns the rows of its list. The chart is left in c.svg.
 fn rows_listed(meter: Str, reference: Str, grid: Str = two_zones, options: Str = "") -> List<Text> {
-  write_file("m.csv", log_of(meter))
-  write_file("r.csv", log_of(reference))
-  write_file("z.json", grid)
+  write_inputs(log_of(meter), log_of(reference), grid)
   expect run_command("{inputs} -o c.svg --pairs p.csv {options}") == CommandResult {}
   list = read_file("p.csv") else panic("there's no list")
   list.lines()[1..].map(line => "{line}")
@@ -340,14 +345,12 @@ test "the verdict gives the exit code, once every output is written" with scenar
   })
 }
 
-const most_in_a = `{"criteria": [{"name": "In A", "zone": "A", "percent": 95}]}`
-
 test "a Pass says that most readings weren't judged" with scenarios {
   with_tool(() => {
-    write_file("m.csv", log_of("a,09:00:30,104" + " B,09:10:10,LO".repeat(9)))
-    write_file("r.csv", log_of("a,09:00,100" + " b,09:10,400".repeat(9)))
-    write_file("z.json", two_zones)
-    write_file("c.json", most_in_a)
+    write_inputs(
+      log_of("a,09:00:30,104" + " B,09:10:10,LO".repeat(9)),
+      log_of("a,09:00,100" + " b,09:10,400".repeat(9)),
+    )
     expect run_command("{inputs} --criteria c.json -o c.svg --verdict v.csv")
       == CommandResult { stderr: unjudged_warning("9 of 10", "9 of 10") }
     expect read_file("v.csv")
@@ -364,10 +367,10 @@ test "a Pass says that most readings weren't judged" with scenarios {
 
 test "a high or low reading is in the warning only if it has no partner" with scenarios {
   with_tool(() => {
-    write_file("m.csv", log_of("S1,09:00:30,20 S2,09:10:30,HI"))
-    write_file("r.csv", log_of("S1,09:00,400 S2,09:10,590 S3,09:20,HI"))
-    write_file("z.json", two_zones)
-    write_file("c.json", most_in_a)
+    write_inputs(
+      log_of("S1,09:00:30,20 S2,09:10:30,HI"),
+      log_of("S1,09:00,400 S2,09:10,590 S3,09:20,HI"),
+    )
     expect run_command("{inputs} --criteria c.json -o c.svg --verdict v.csv")
       == CommandResult { exit_code: 4, stderr: unjudged_warning("0 of 2", "1 of 3") }
     expect read_file("v.csv") is some(rows) and rows.ends_with("result\nIn A,,1,0,1,0.0%,fail\n")
@@ -411,15 +414,6 @@ test "criteria that can't be read or used leave earlier outputs as they were" wi
   })
 }
 
-// A is within 20% of the reference, B is within 50%, and C is the rest, up to (600, 900).
-const graded_zones = `
-  {"unit": "mg/dL", "zones": [
-    {"name": "A", "polygons": [[[0, 0], [600, 480], [600, 720]]]},
-    {"name": "B", "polygons": [[[0, 0], [600, 300], [600, 480]], [[0, 0], [600, 720], [600, 900]]]},
-    {"name": "C", "polygons": [[[0, 0], [600, 0], [600, 300]], [[0, 0], [600, 900], [0, 900]]]}
-  ]}
-  `
-
 // Runs the command on these inputs, and returns its exit code and the rows of its verdict. Each of
 // the meter's readings ends with its lot.
 fn rows_judged(
@@ -428,10 +422,8 @@ fn rows_judged(
   requirements: Str,
   stderr: Str = "",
 ) -> (Int, List<Text>) {
-  write_file("m.csv", log_of(meter).replace("value", "value,Lot"))
-  write_file("r.csv", log_of(reference))
-  write_file("z.json", graded_zones)
-  write_file("c.json", requirements)
+  with_lots = log_of(meter).replace("value", "value,Lot")
+  write_inputs(with_lots, log_of(reference), graded_zones, requirements)
   finished = run_command("{inputs} --criteria c.json -o c.svg --verdict v.csv")
   expect finished == CommandResult { exit_code: finished.exit_code, stderr }
   saved = read_file("v.csv") else panic("there's no verdict")
@@ -578,13 +570,8 @@ test "no-break spaces hide no column, and no high reading" with scenarios {
       S1,2027-01-05 09:00:30,104,L1
       S2,2027-01-05 09:10:30,>\u{a0}600,L1
       """
-    write_file("m.csv", meter)
-    write_file(
-      "r.csv",
-      log_of("S1,09:00,100 S2,09:10,590").replace("time,value", "\u{a0}time,value\u{a0}"),
-    )
-    write_file("z.json", two_zones)
-    write_file("c.json", most_in_a.replace("]", "], \"by\": \"lot\u{a0}\""))
+    reference = log_of("S1,09:00,100 S2,09:10,590").replace("time,value", "\u{a0}time,value\u{a0}")
+    write_inputs(meter, reference, two_zones, most_in_a.replace("]", "], \"by\": \"lot\u{a0}\""))
     expect run_command("{inputs} --criteria c.json -o c.svg --verdict v.csv")
       == CommandResult { exit_code: 5 }
     expect read_file("v.csv") == """
@@ -598,8 +585,7 @@ test "no-break spaces hide no column, and no high reading" with scenarios {
 
 test "a second day's logs are refused, and don't replace the first" with scenarios {
   with_tool(() => {
-    write_file("m.csv", log_of("S1,09:00:30,20"))
-    write_file("r.csv", log_of("S1,09:00,400"))
+    write_inputs(log_of("S1,09:00:30,20"), log_of("S1,09:00,400"))
     write_file("m2.csv", log_of("S2,09:00:30,104"))
     write_file("r2.csv", log_of("S2,09:00,100"))
     finished = run_command("{inputs} --meter m2.csv --reference r2.csv --criteria c.json -o c.svg")
@@ -654,13 +640,6 @@ test "the verdict is saved after the list and before the chart" with scenarios {
   })
 }
 
-// The same zones, up to 30 mmol/L.
-const two_molar_zones = two_zones
-  .replace("mg/dL", "mmol/L")
-  .replace("600", "30")
-  .replace("480", "24")
-  .replace("720", "36")
-
 test "a log in mmol/L is placed in zones in mg/dL, and listed in its own unit" with scenarios {
   with_tool(() => {
     meter = "S1,09:00:30,5.5 S2,09:10:30,7.5 S3,09:20:30,45"
@@ -698,16 +677,15 @@ test "a converted log's high, low and unpaired readings are listed as logged" wi
 
 test "the criteria's bounds stay in the zones' unit" with scenarios {
   with_tool(() => {
-    write_file("m.csv", log_of("S1,09:00:30,81 S2,09:10:30,126 S3,09:20:30,189 S4,09:30:30,HI"))
-    write_file("r.csv", log_of("S1,09:00,72 S2,09:10,90 S3,09:20,180 S4,09:30,450"))
-    write_file("z.json", two_molar_zones)
+    meter = "S1,09:00:30,81 S2,09:10:30,126 S3,09:20:30,189 S4,09:30:30,HI"
+    reference = "S1,09:00,72 S2,09:10,90 S3,09:20,180 S4,09:30,450"
     requirements = `
       {"criteria": [
         {"name": "Low", "zone": "A", "percent": 95, "below": 5.55},
         {"name": "High", "zone": "A", "percent": 95, "from": 5.55}
       ]}
       `
-    write_file("c.json", requirements)
+    write_inputs(log_of(meter), log_of(reference), two_molar_zones, requirements)
     options = "--meter-unit mg/dL --reference-unit mg/dL --criteria c.json --verdict v.csv"
     finished = run_command("{inputs} {options}")
     expect finished.exit_code == 4 and finished.stdout.contains("is below 5.55 mmol/L")
@@ -775,21 +753,20 @@ const example_reference: [u8] = embed "../example/reference.csv"
 const example_zones: [u8] = embed "../example/zones.json"
 const example_criteria: [u8] = embed "../example/criteria.json"
 
+fn write_example(meter: [u8] = example_meter) {
+  write_inputs(meter, example_reference, example_zones, example_criteria)
+}
+
 test "the example in the README draws a chart" with scenarios {
   with_tool(() => {
-    write_file("m.csv", example_meter)
-    write_file("r.csv", example_reference)
-    write_file("z.json", example_zones)
+    write_example()
     expect dots_with("") == 122
   })
 }
 
 test "the example's criteria give the rows in the README" with scenarios {
   with_tool(() => {
-    write_file("m.csv", example_meter)
-    write_file("r.csv", example_reference)
-    write_file("z.json", example_zones)
-    write_file("c.json", example_criteria)
+    write_example()
     expect run_command("{inputs} --criteria c.json --verdict v.csv").exit_code == 4
     expect read_file("v.csv") == """
       criterion,group,plotted,within,high_or_low,share,result
@@ -812,10 +789,8 @@ test "the example's criteria give the rows in the README" with scenarios {
 
 test "a wild meter reading in the example changes only its own band" with scenarios {
   with_tool(() => {
-    write_file("r.csv", example_reference)
-    write_file("z.json", example_zones)
     charts = ["36", "9999"].map(value => {
-      write_file("m.csv", example_meter.replace("08:33:37,36", "08:33:37,{value}"))
+      write_example(example_meter.replace("08:33:37,36", "08:33:37,{value}"))
       expect run_command("{inputs} -o c.svg") == CommandResult {}
       expect band_edges() == "0|50|100|150|200|250|300|350|400|450|500|550|600"
       (band_sizes(), band_means())
