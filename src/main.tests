@@ -3,7 +3,7 @@ import server/scenarios { CommandResult, read_file, run_command, write_file }
 import ./pictures { layer, text_between, texts_in }
 import ./shapes { graded_zones, three_zones, two_molar_zones, two_zones }
 
-const meter_log = """
+pub const meter_log = """
   solution,time,value
   S1,2027-01-07 09:00,100
   S1,2027-01-07 09:10,110
@@ -12,7 +12,7 @@ const meter_log = """
   S4,2027-01-07 09:40,50
   """
 
-const reference_log = """
+pub const reference_log = """
   solution,time,value
   S1,2027-01-07 09:01,100
   S1,2027-01-07 09:15,100
@@ -22,11 +22,11 @@ const reference_log = """
   """
 
 // Of those logs' four pairs, two are in Good and one has a HI.
-const half_good = `{"criteria": [{"name": "Half", "zone": "Good", "percent": 50}]}`
+pub const half_good = `{"criteria": [{"name": "Half", "zone": "Good", "percent": 50}]}`
 
-const inputs = "--meter m.csv --reference r.csv --zones z.json"
+pub const inputs = "--meter m.csv --reference r.csv --zones z.json"
 
-fn with_tool(scene: fn()) {
+pub fn with_tool(scene: fn()) {
   files = [
     ("m.csv", meter_log),
     ("r.csv", reference_log),
@@ -36,7 +36,7 @@ fn with_tool(scene: fn()) {
   scenarios.run(main, autostart: false, files: files.map(x => (x.0, x.1.bytes)), scene)
 }
 
-fn refusal(exit_code: u8, message: Str) -> CommandResult {
+pub fn refusal(exit_code: u8, message: Str) -> CommandResult {
   CommandResult { exit_code, stderr: "zonechart: {message}\n" }
 }
 
@@ -50,7 +50,7 @@ fn unjudged_warning(meter: Str, reference: Str) -> Text {
 }
 
 // Each word is a reading, such as "G100,09:00,104".
-fn log_of(words: Str) -> Text {
+pub fn log_of(words: Str) -> Text {
   rows = words.words().map(word => {
     (solution, some(rest)) = word.cut(',') else panic("{word} isn't a reading")
     "{solution},2027-01-05 {rest}\n"
@@ -59,10 +59,10 @@ fn log_of(words: Str) -> Text {
   "solution,time,value\n{rows.join("")}"
 }
 
-const most_in_a = `{"criteria": [{"name": "In A", "zone": "A", "percent": 95}]}`
+pub const most_in_a = `{"criteria": [{"name": "In A", "zone": "A", "percent": 95}]}`
 
 // Replaces all four of the files that `with_tool` starts with.
-fn write_inputs(
+pub fn write_inputs(
   meter: [u8],
   reference: [u8],
   grid: [u8] = two_zones,
@@ -75,7 +75,12 @@ fn write_inputs(
 }
 
 // Runs the command on these inputs, and returns the rows of its list. The chart is left in c.svg.
-fn rows_listed(meter: Str, reference: Str, grid: Str = two_zones, options: Str = "") -> List<Text> {
+pub fn rows_listed(
+  meter: Str,
+  reference: Str,
+  grid: Str = two_zones,
+  options: Str = "",
+) -> List<Text> {
   write_inputs(log_of(meter), log_of(reference), grid)
   expect run_command("{inputs} -o c.svg --pairs p.csv {options}") == CommandResult {}
   list = read_file("p.csv") else panic("there's no list")
@@ -110,167 +115,6 @@ test "a meter reading that's nearer to the next reference reading pairs with it"
       "G100,4,97,,,unpaired,",
       "G100,,,2,102,unpaired,",
     ]
-  })
-}
-
-test "the chart is printed, or saved with --out" with scenarios {
-  with_tool(() => {
-    printed = run_command("{inputs} --title Lot7")
-    expect printed.exit_code == 0 and printed.stdout.contains("<title>Lot7</title>")
-    expect run_command("{inputs} --title Lot7 -o c.svg") == CommandResult { ..printed, stdout: "" }
-    expect read_file("c.svg") == printed.stdout
-    expect run_command("{inputs} -o nowhere/c.svg").exit_code == 3
-  })
-}
-
-test "--pairs saves the list of pairs" with scenarios {
-  with_tool(() => {
-    expect run_command("{inputs} -o c.svg --pairs p.csv").exit_code == 0
-    expect read_file("p.csv") == """
-      solution,meter_line,meter,reference_line,reference,outcome,zone
-      S1,2,100,2,100,in zone,Good
-      S1,3,110,3,100,in zone,Good
-      S2,4,HI,4,190,high or low,
-      S3,5,250,5,180,outside every zone,
-      S4,6,50,,,unpaired,
-      S4,,,6,50,unpaired,
-
-      """
-  })
-}
-
-test "a list that can't be saved is reported" with scenarios {
-  with_tool(() => {
-    expect run_command("{inputs} -o c.svg --pairs nowhere/p.csv").exit_code == 3
-  })
-}
-
-test "the two outputs can't be one file" with scenarios {
-  with_tool(() => {
-    expect run_command("{inputs} -o new --pairs ./new") == refusal(2, "./new would overwrite new")
-  })
-}
-
-test "an input is never overwritten" with scenarios {
-  with_tool(() => {
-    name = each("m.csv", "r.csv", "z.json")
-    before = read_file(name)
-    expect run_command("{inputs} {each("-o", "--pairs")} ./{name}")
-      == refusal(2, "./{name} would overwrite {name}")
-    expect read_file(name) == before
-  })
-}
-
-test "with criteria too, an input is never overwritten" with scenarios {
-  with_tool(() => {
-    name = each("m.csv", "r.csv", "z.json", "c.json")
-    before = read_file(name)
-    expect run_command("{inputs} --criteria c.json {each("-o", "--pairs", "--verdict")} ./{name}")
-      == refusal(2, "./{name} would overwrite {name}")
-    expect read_file(name) == before
-  })
-}
-
-const one_log = "G100,09:00,104 G100,09:10,98"
-
-test "one file can't be both logs" with scenarios {
-  with_tool(() => {
-    write_file("m.csv", log_of(one_log))
-    write_file("c.svg", "old chart")
-    outputs = each("", "-o c.svg --pairs p.csv")
-    expect run_command("--meter m.csv --reference m.csv --zones z.json {outputs}")
-      == refusal(2, "the two logs are the same file: m.csv and m.csv")
-    expect read_file("c.svg") == "old chart" and read_file("p.csv") is none
-  })
-}
-
-test "one file as both logs is reported before any mistake in the inputs" with scenarios {
-  with_tool(() => {
-    write_file("logs/m.csv", log_of(one_log))
-    (name, text) = each(("logs/m.csv", log_of("{one_log} G100,09:20,oops")), ("z.json", "oops"))
-    write_file(name, text)
-    expect run_command("--meter logs/m.csv --reference ./logs/../logs/m.csv --zones z.json")
-      == refusal(2, "the two logs are the same file: logs/m.csv and ./logs/../logs/m.csv")
-  })
-}
-
-test "two files with the same contents may be the logs" with scenarios {
-  with_tool(() => {
-    expect rows_listed(one_log, one_log, two_zones.replace("B", "a"))
-      == ["G100,2,104,2,104,in zone,A", "G100,3,98,3,98,in zone,A"]
-  })
-}
-
-test "a mistake in a log names its file and line" with scenarios {
-  with_tool(() => {
-    write_file("r.csv", reference_log.replace("190", "E-3"))
-    expect run_command(inputs) == refusal(1, "r.csv: line 4: \"E-3\" isn't a number, HI or LO")
-  })
-}
-
-const with_ditto_marks = """
-  solution,time,value,notes
-  S1,2027-01-07 09:00:30,104,new vial
-  S2,2027-01-07 09:20:30,98,"
-  S3,2027-01-07 09:30:30,20,"
-  """
-
-test "ditto marks in either log are a mistake, and don't swallow a reading" with scenarios {
-  with_tool(() => {
-    name = each("m.csv", "r.csv")
-    write_file(name, with_ditto_marks)
-    expect run_command("{inputs} --criteria c.json -o c.svg --pairs p.csv --verdict v.csv")
-      == refusal(1, "{name}: line 3: a quote isn't closed on the line where it opens")
-    expect ["c.svg", "p.csv", "v.csv"].all(output => read_file(output) is none)
-  })
-}
-
-test "a file that's missing is reported" with scenarios {
-  with_tool(() => {
-    expect run_command(inputs.replace("m.csv", "x")) == refusal(2, "x: no such file or folder")
-    expect run_command("--meter x --reference x --zones z.json")
-      == refusal(2, "x: no such file or folder")
-  })
-}
-
-test "times with an offset aren't compared with times that have none" with scenarios {
-  with_tool(() => {
-    write_file("r.csv", reference_log.replace("09:15", "09:15Z"))
-    expect run_command(inputs) == refusal(
-      1,
-      "some times in the logs have an offset from UTC and some don't, so they can't be compared",
-    )
-  })
-}
-
-test "zones that overlap stop the command" with scenarios {
-  with_tool(() => {
-    write_file("z.json", three_zones.replace("[200, 0], [200, 160]", "[200, 0], [200, 161]"))
-    place = "both cover the area beside (200, 160)"
-    expect run_command(inputs)
-      == refusal(1, "z.json: polygon 1 of zone Good overlaps polygon 1 of zone Low: {place}")
-  })
-}
-
-test "zones whose names differ only by a space stop the command" with scenarios {
-  with_tool(() => {
-    write_file("z.json", two_zones.replace("B", "A "))
-    expect run_command("{inputs} --pairs p.csv") == refusal(1, "z.json: two zones are named A ")
-    expect read_file("p.csv") is none
-  })
-}
-
-test "a refused input leaves earlier outputs as they were" with scenarios {
-  with_tool(() => {
-    (name, text) = each(
-      ("z.json", three_zones.replace("[200, 0], [200, 160]", "[200, 0], [200, 161]")),
-      ("m.csv", meter_log.replace("110", "")),
-      ("r.csv", reference_log.replace(":15", ":15Z")),
-    )
-    write_file(name, text)
-    write_file("c.svg", "old chart")
-    expect run_command("{inputs} -o c.svg --pairs p.csv").exit_code == 1
-    expect read_file("c.svg") == "old chart" and read_file("p.csv") is none
   })
 }
 
@@ -391,26 +235,6 @@ test "logs that make no pairs never pass" with scenarios {
     write_file("c.json", half_good.replace("50}]", `0}], "by": "solution"`))
     finished = run_command("{inputs} --criteria c.json")
     expect finished.exit_code == 5 and finished.stderr.contains("no readings paired")
-  })
-}
-
-test "criteria that can't be read or used leave earlier outputs as they were" with scenarios {
-  with_tool(() => {
-    write_file("c.svg", "old chart")
-    expect run_command("{inputs} --criteria x -o c.svg") == refusal(2, "x: no such file or folder")
-
-    write_file("x", half_good.replace("Good", "Amber"))
-    expect run_command("{inputs} --criteria x -o c.svg")
-      == refusal(1, "x: criterion Half: there's no zone named Amber")
-
-    write_file("x", half_good.replace("]", `], "by": "lot"`))
-    write_file(
-      "m.csv",
-      "solution,time,value,lot\nS1,2027-01-07 09:00,104,L1\nS1,2027-01-07 09:10,195,",
-    )
-    expect run_command("{inputs} --criteria x -o c.svg")
-      == refusal(1, "m.csv: line 3: the lot is blank")
-    expect read_file("c.svg") == "old chart"
   })
 }
 
@@ -563,83 +387,6 @@ test "the groups may be the solutions" with scenarios {
   })
 }
 
-test "no-break spaces hide no column, and no high reading" with scenarios {
-  with_tool(() => {
-    meter = """
-      solution\u{a0},time,value,\u{a0}Lot
-      S1,2027-01-05 09:00:30,104,L1
-      S2,2027-01-05 09:10:30,>\u{a0}600,L1
-      """
-    reference = log_of("S1,09:00,100 S2,09:10,590").replace("time,value", "\u{a0}time,value\u{a0}")
-    write_inputs(meter, reference, two_zones, most_in_a.replace("]", "], \"by\": \"lot\u{a0}\""))
-    expect run_command("{inputs} --criteria c.json -o c.svg --verdict v.csv")
-      == CommandResult { exit_code: 5 }
-    expect read_file("v.csv") == """
-      criterion,group,plotted,within,high_or_low,share,result
-      In A,,1,1,1,100.0%,undecided
-      In A,L1,1,1,1,100.0%,undecided
-
-      """
-  })
-}
-
-test "a second day's logs are refused, and don't replace the first" with scenarios {
-  with_tool(() => {
-    write_inputs(log_of("S1,09:00:30,20"), log_of("S1,09:00,400"))
-    write_file("m2.csv", log_of("S2,09:00:30,104"))
-    write_file("r2.csv", log_of("S2,09:00,100"))
-    finished = run_command("{inputs} --meter m2.csv --reference r2.csv --criteria c.json -o c.svg")
-    expect finished.exit_code == 2 and finished.stderr.contains("--meter was given twice")
-    expect read_file("c.svg") is none
-  })
-}
-
-test "no option may be given twice, even with the same value" with scenarios {
-  with_tool(() => {
-    options = "{inputs} --meter-unit mg/dL --reference-unit mg/dL --criteria c.json --window 90s "
-      + "--title Lot7 --out c.svg --pairs p.csv --verdict v.csv"
-    words = options.words().list()
-    at = 2 * each(0..11)
-    finished = run_command("{options} {words[at]}{each(" ", "=")}{words[at + 1]}")
-    expect finished.exit_code == 2 and finished.stderr.contains("{words[at]} was given twice")
-    expect ["c.svg", "p.csv", "v.csv"].all(name => read_file(name) is none)
-  })
-}
-
-test "-o and --out are one option" with scenarios {
-  with_tool(() => {
-    (first, second) = each(("-o", "--out"), ("--out", "-o"), ("-o", "-o"))
-    finished = run_command("{inputs} {first} a.svg {second} b.svg")
-    expect finished.exit_code == 2 and finished.stderr.contains("--out was given twice")
-    expect read_file("a.svg") is none and read_file("b.svg") is none
-  })
-}
-
-test "--verdict needs --criteria" with scenarios {
-  with_tool(() => {
-    finished = run_command("{inputs} -o c.svg --verdict v.csv")
-    expect finished.exit_code == 2 and finished.stderr.contains("--verdict needs --criteria")
-    expect read_file("c.svg") is none and read_file("v.csv") is none
-  })
-}
-
-test "the verdict can't share a file with another output" with scenarios {
-  with_tool(() => {
-    expect run_command("{inputs} --criteria c.json {each("-o", "--pairs")} new --verdict ./new")
-      == refusal(2, "./new would overwrite new")
-  })
-}
-
-test "the verdict is saved after the list and before the chart" with scenarios {
-  with_tool(() => {
-    names = ["p.csv", "v.csv", "c.svg"]
-    lost = each(0..3)
-    outputs = "--pairs p.csv --verdict v.csv -o c.svg".replace(names[lost], "nowhere/x")
-    expect run_command("{inputs} --criteria c.json {outputs}").exit_code == 3
-    for at, name in names { expect (read_file(name) is not none) == (at < lost) }
-  })
-}
-
 test "a log in mmol/L is placed in zones in mg/dL, and listed in its own unit" with scenarios {
   with_tool(() => {
     meter = "S1,09:00:30,5.5 S2,09:10:30,7.5 S3,09:20:30,45"
@@ -713,15 +460,6 @@ test "naming the zones' own unit changes no output, and no limit" with scenarios
     (rows, picture) = (rows_listed(meter, reference, grid), read_file("c.svg"))
     options = "{each("", "--meter-unit {unit}")} {each("", "--reference-unit {unit}")}"
     expect rows_listed(meter, reference, grid, options) == rows and read_file("c.svg") == picture
-  })
-}
-
-test "any other unit is a wrong option" with scenarios {
-  with_tool(() => {
-    option = each("--meter-unit", "--reference-unit")
-    finished = run_command("{inputs} {option}={each("g/L", "mg_dl", "mg-dl", "")}")
-    expect finished.exit_code == 2 and finished.stdout == ""
-    expect finished.stderr.contains(option) and finished.stderr.contains("mg/dL or mmol/L")
   })
 }
 
