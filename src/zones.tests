@@ -121,3 +121,13 @@ test "converting a log doesn't change the numbers in a message" {
   )
   expect complaint(text) != "accepted" and complaint(text, meter_in_mg_dl) == complaint(text)
 }
+
+test "a corner that's too large to convert is reported after any other mistake" {
+  (from, to) = each(
+    ("High", "Good"),
+    ("[200, 240], [0, 240]", "[200, 240]"),
+    ("[200, 240], [0, 240]", "[200, 239], [0, 240]"),
+  )
+  text = molar_zones.replace("[200, 0]", "[6e7, 0]").replace(from, to)
+  expect complaint(text) != "accepted" and complaint(text, meter_in_mg_dl) == complaint(text)
+}

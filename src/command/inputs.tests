@@ -98,6 +98,15 @@ test "times with an offset aren't compared with times that have none" with scena
   })
 }
 
+test "a log with offsets isn't compared with one that has none" with scenarios {
+  with_tool(() => {
+    write_inputs(log_of("S1,09:00Z,104"), log_of("S1,09:00,100"))
+    finished = run_command("{inputs} -o c.svg --pairs p.csv")
+    expect finished.exit_code == 1 and finished.stderr.contains("offset")
+    expect read_file("p.csv") is none
+  })
+}
+
 test "zones that overlap stop the command" with scenarios {
   with_tool(() => {
     write_file("z.json", three_zones.replace("[200, 0], [200, 160]", "[200, 0], [200, 161]"))

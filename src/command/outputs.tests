@@ -1,6 +1,6 @@
 // Where the command writes, in what order, and what it refuses to overwrite.
 import server/scenarios { CommandResult, read_file, run_command }
-import ../main { inputs, refusal, with_tool }
+import ../main { inputs, refusal, rows_listed, with_tool }
 
 test "the chart is printed, or saved with --out" with scenarios {
   with_tool(() => {
@@ -25,6 +25,15 @@ test "--pairs saves the list of pairs" with scenarios {
       S4,,,6,50,unpaired,
 
       """
+  })
+}
+
+test "the list has no name that would run as a formula, and keeps a minus" with scenarios {
+  with_tool(() => {
+    expect rows_listed("=S1,09:00,104 Blank,09:10,3", "=S1,09:00,100 Blank,09:10,-0.5") == [
+      `"'=S1","2","104","2","100","in zone","A"`,
+      `"Blank","3","3","3","-0.5","outside every zone",""`,
+    ]
   })
 }
 
