@@ -2,10 +2,10 @@
 import markup
 import unicode
 import unicode/wrapping
-import ./groups { Side }
 import ./palette
 import ./study { Fate, Study }
 import ./svg { Font, Rect }
+import ./logs { Side }
 
 pub const row_padding = 14.0
 pub const first_baseline = 20.0

@@ -1,7 +1,6 @@
 // Lists every pair, and every reading that's in none, so that the chart can be traced to the logs.
 import csv
-import ./groups { Side }
-import ./logs { Reading }
+import ./logs { Reading, Side }
 import ./study { Comparison, Outcome, Study }
 
 const header: List<Text> = [

@@ -7,6 +7,9 @@ import zone
 import ./amounts { Amount }
 import ./units { Scale }
 
+// Which of the two logs something is from.
+pub type Side = meter | reference
+
 // What an instrument showed. :high and :low have no number, so nothing can use one.
 pub type Value = number(Amount) | high | low
 

@@ -2,8 +2,8 @@
 // the pairs that agree.
 part proofs/pairing
 
-import ./groups { Side, are_distinct, hold_log }
-import ./logs { Reading }
+import ./clusters { are_distinct, hold_log }
+import ./logs { Reading, Side }
 import ./timeline { Candidate, Timeline }
 
 // Two readings, by their positions in their logs.
@@ -108,10 +108,10 @@ pub fn pair_up(meter: [Reading], reference: [Reading], window: Duration) -> List
   claim misses_no_pair(result, meter, reference, window)
   claim puts_closest_first(result, meter, reference, window)
 
-  var pairs = List<Pair>(), remaining = Timeline.new(groups.merge(meter, reference))
-  spec merged = remaining.groups
+  var pairs = List<Pair>(), remaining = Timeline.new(clusters.merge(meter, reference))
+  spec merged = remaining.clusters
   while remaining.find_closest() is some(closest) and closest.gap <= window {
-    invariant remaining.groups == merged and are_taken_out(pairs, remaining)
+    invariant remaining.clusters == merged and are_taken_out(pairs, remaining)
     invariant uses_no_reading_twice(pairs) and are_all_allowed(pairs, meter, reference, window)
     invariant every m in 0..meter.size {
       every r in 0..reference.size {
@@ -124,7 +124,7 @@ pub fn pair_up(meter: [Reading], reference: [Reading], window: Duration) -> List
     spec before = remaining
     first = remaining.take_first(closest.earlier)
     second = remaining.take_first(closest.later)
-    pair = match remaining.groups[closest.earlier].side {
+    pair = match remaining.clusters[closest.earlier].side {
       :meter => Pair { meter: first, reference: second }
       :reference => Pair { meter: second, reference: first }
     }

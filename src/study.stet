@@ -2,8 +2,7 @@
 part proofs/study
 
 import ./geometry { Point }
-import ./groups { Side }
-import ./logs { Reading, Value }
+import ./logs { Reading, Side, Value }
 import ./pairing {
   Pair, are_all_allowed, is_paired, misses_no_pair, puts_closest_first, uses_no_reading_twice,
 }

@@ -2,14 +2,15 @@ part of pairing
 
 // Whether the readings that have been taken out of the timeline are just those in the pairs.
 spec fn are_taken_out(pairs: [Pair], remaining: Timeline) -> Bool {
-  every at, group in remaining.groups {
-    every k, position in group.readings {
-      is_paired(pairs, group.side, position) == (k < remaining.links[at].taken)
+  every at, cluster in remaining.clusters {
+    every k, position in cluster.readings {
+      is_paired(pairs, cluster.side, position) == (k < remaining.links[at].taken)
     }
   }
 }
 
-// The first readings of the closest two groups outrank any other pair that one of them could make.
+// The first readings of the closest two clusters outrank any other pair that one of them could
+// make.
 proof fn outranks_its_rivals(
   meter: [Reading],
   reference: [Reading],
@@ -18,14 +19,14 @@ proof fn outranks_its_rivals(
   closest: Candidate,
   pair: Pair,
 ) {
-  require hold_log(remaining.groups, :meter, meter),
-    hold_log(remaining.groups, :reference, reference)
-  require are_distinct(remaining.groups),
+  require hold_log(remaining.clusters, :meter, meter),
+    hold_log(remaining.clusters, :reference, reference)
+  require are_distinct(remaining.clusters),
     are_taken_out(pairs, remaining),
     remaining.is_closest(closest)
   require every at in [closest.earlier, closest.later] {
-    pair.position(remaining.groups[at].side)
-      == remaining.groups[at].readings[remaining.links[at].taken]
+    pair.position(remaining.clusters[at].side)
+      == remaining.clusters[at].readings[remaining.links[at].taken]
   }
 
   claim every m in 0..meter.size {
@@ -37,9 +38,10 @@ proof fn outranks_its_rivals(
       }
     }
   } by {
-    all = remaining.groups
-    if all.find_where(group => group.side == :meter and group.readings.has(m)) is some(a)
-        and all.find_where(group => group.side == :reference and group.readings.has(r)) is some(b) {
+    all = remaining.clusters
+    if all.find_where(cluster => cluster.side == :meter and cluster.readings.has(m)) is some(a)
+        and all.find_where(cluster => cluster.side == :reference and cluster.readings.has(r))
+          is some(b) {
       prove timeline.is_live(all, remaining.links, a) and timeline.is_live(all, remaining.links, b)
       prove all[a].readings[remaining.links[a].taken] <= m
         and all[b].readings[remaining.links[b].taken] <= r
