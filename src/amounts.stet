@@ -1,5 +1,7 @@
 // Concentrations, in whatever unit the lab works in.
 
+// A Decimal's `.units` is Stet's name for its count of billionths, and has nothing to do with mg/dL
+// or mmol/L.
 pub type Number = Decimal(9)
 
 // The range lets an i128 hold any product of two differences, which is all that

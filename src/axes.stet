@@ -1,9 +1,9 @@
-// Axes with round ticks. Their values are exact, and are counted in an Amount's units.
+// Axes with round ticks. Their values are exact, and are counted in billionths.
 import decimal
 import ./units { Scale }
 
 // The range of an Amount, or of the difference between two.
-pub type Units = Int where -2_000_000_000_000_000_000 <= it <= 2_000_000_000_000_000_000
+pub type Billionths = Int where -2_000_000_000_000_000_000 <= it <= 2_000_000_000_000_000_000
 
 // The axis's values have been multiplied by `scale`. Its ticks are round once that's undone.
 pub type Axis {
@@ -18,7 +18,7 @@ pub type Axis {
 const max_intervals = 15
 
 // Returns the axis with the finest ticks, at 1, 2 or 5 times a power of ten, that isn't crowded.
-pub fn Axis.covering(low: Units, high: Units, scale: Scale = 1) -> Axis {
+pub fn Axis.covering(low: Billionths, high: Billionths, scale: Scale = 1) -> Axis {
   require low <= high
   claim result.low <= low and high <= result.low + result.intervals * result.step
 
@@ -55,7 +55,7 @@ test "ticks are round numbers" {
   expect Axis.covering(7, 7).ticks() == [7, 8]
 }
 
-test "both ends of any range are on the axis" (a: Units, b: Units, scale: Scale) {
+test "both ends of any range are on the axis" (a: Billionths, b: Billionths, scale: Scale) {
   axis = Axis.covering(min(a, b), max(a, b), scale)
   expect 0.0 <= axis.fraction(a) <= 1.0 and 0.0 <= axis.fraction(b) <= 1.0
   expect axis.ticks().size <= 16

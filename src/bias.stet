@@ -1,10 +1,10 @@
 // Bias is the meter's value minus the reference value. It's summed up in bands of reference values.
 import decimal
-import ./axes { Axis, Units }
+import ./axes { Axis, Billionths }
 import ./geometry { Point }
 import ./units { Scale }
 
-pub fn bias_of(point: Point) -> Units { point.y.units - point.x.units }
+pub fn bias_of(point: Point) -> Billionths { point.y.units - point.x.units }
 
 spec fn is_on_axis(axis: Axis, x: Int) -> Bool {
   axis.low <= x <= axis.low + axis.intervals * axis.step
@@ -102,7 +102,7 @@ fn Band.places(self) -> decimal.Places { (12 - "{(@high - @low) / @scale}".size)
 pub fn Band.mean(self) -> Int? {
   claim (result is none) == @points.is_empty()
 
-  // It's the mean of meter minus reference, to the nearest unit.
+  // It's the mean of meter minus reference, to the nearest billionth.
   claim if result is some(mean) {
     -@points.size
       <= 2 * (mean * @points.size - @points.sum(point => point.y.units - point.x.units))

@@ -3,7 +3,7 @@ import ./samples { study_of }
 import ./shapes { molar_zones, three_zones }
 import ./units { LogUnits }
 
-// With `three_zones`, both axes run from 0 to 240, so 3 units are 7 pixels.
+// With `three_zones`, both axes run from 0 to 240, so 3 mg/dL is 7 pixels.
 test "a pair is drawn with its reference across and its meter reading up" {
   picture = draw(study_of("30,60 HI,30 30,"), "")
   expect layer(picture, "pairs") == ["<circle cx='190' cy='580' r='2.6'/>"]

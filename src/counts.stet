@@ -70,7 +70,7 @@ table fate_label(fate: Fate) -> Str {
   :high                => "Reported only as high"
   :low                 => "Reported only as low"
   :partner_high_or_low => "Number paired with a high or low"
-  :unpaired            => "Number with no partner"
+  :unpaired_number     => "Number with no partner"
 }
 
 fn reading_table(study: Study) -> Table {

@@ -159,14 +159,14 @@ type Placement = plain | tiny | mirrored | huge_and_thin
 fn placed(corners: [(Int, Int)], placement: Placement) -> Polygon {
   huge = 200_000_000_000_000_000
   Polygon.new(corners.map(((x, y)) => {
-    (x_units, y_units) = match placement {
+    (x_billionths, y_billionths) = match placement {
       :plain => (x * 1_000_000_000, y * 1_000_000_000)
       :tiny => (x - 2, y - 2)
       :mirrored => (y * 1_000_000_000, x * 1_000_000_000)
       :huge_and_thin => (huge * (x - y) + x, huge * (x - y) + 2 * x)
     }
 
-    point("{x_units}e-9,{y_units}e-9")
+    point("{x_billionths}e-9,{y_billionths}e-9")
   }))
 }
 

@@ -115,15 +115,15 @@ pub proof fn zone_counts_add_up(study: Study) {
   count_by_zone(study, study.grid.zones.size)
 }
 
-// What became of a reading.
-pub type Fate = plotted | high | low | partner_high_or_low | unpaired
+// What became of a reading. One that's high or low has that fate whether or not it paired.
+pub type Fate = plotted | high | low | partner_high_or_low | unpaired_number
 
 table fate_of(value: Value, outcome: Outcome?) -> Fate {
   :high      | _                    => :high
   :low       | _                    => :low
   :number(_) | some(:plotted(_, _)) => :plotted
   :number(_) | some(:high_or_low)   => :partner_high_or_low
-  :number(_) | none                 => :unpaired
+  :number(_) | none                 => :unpaired_number
 }
 
 pub fn Study.log(self, side: Side) -> [Reading] {
@@ -144,7 +144,7 @@ pub spec fn is_fate_of(study: Study, side: Side, at: Int, fate: Fate) -> Bool {
     :partner_high_or_low => value is :number(_) and any comparison in study.comparisons {
       comparison.pair.position(side) == at and not is_plotted(comparison)
     }
-    :unpaired => value is :number(_)
+    :unpaired_number => value is :number(_)
       and every comparison in study.comparisons { comparison.pair.position(side) != at }
   }
 }
@@ -192,8 +192,8 @@ pub spec fn leaves_a_reading_out(study: Study) -> Bool {
   }
 }
 
-// Unlike the fate :unpaired, this takes in high and low readings.
-pub fn Study.count_without_partner(self, side: Side) -> Int {
+// How many of a log's readings are in no pair, whether they're numbers, high or low.
+pub fn Study.count_unpaired(self, side: Side) -> Int {
   claim result
     == range_list(0, @log(side).size).count(at => not is_paired(pairs_of(@comparisons), side, at))
 

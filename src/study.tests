@@ -18,8 +18,8 @@ test "a pair with a high or low reading has no point" {
 
 test "a reading with no partner is still counted" {
   found = study_of("100, ,HI ,90 100,90")
-  expect found.fates(:meter) == [:high, :unpaired, :plotted]
-  expect found.fates(:reference) == [:unpaired, :plotted]
+  expect found.fates(:meter) == [:high, :unpaired_number, :plotted]
+  expect found.fates(:reference) == [:unpaired_number, :plotted]
 }
 
 test "the counts of pairs and of readings agree" (meter: List<Sample>, reference: List<Sample>) {

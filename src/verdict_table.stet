@@ -46,8 +46,8 @@ pub fn to_csv(judgment: Judgment) -> Text {
 pub fn unjudged_text(study: Study) -> Text? {
   claim (result is not none) == leaves_a_reading_out(study)
 
-  meter = study.count_without_partner(:meter)
-  reference = study.count_without_partner(:reference)
+  meter = study.count_unpaired(:meter)
+  reference = study.count_unpaired(:reference)
   if meter == 0 and reference == 0 { return none }
   "{meter} of {study.meter.size} meter readings and {reference} of {study.reference.size} "
     + "reference readings have no partner, and weren't judged"

@@ -40,8 +40,8 @@ def random_values(factor):
     """Returns a reference and a meter value, which are often on a border or a hair from one."""
     tenths = rng.randint(1, 6100 * factor)
     percent = rng.choice([80, 120, rng.randint(50, 150)])
-    units = tenths * percent * 10**6 + rng.choice([-1, 0, 1])
-    meter = rng.choice(["HI", "LO"]) if rng.random() < 0.01 else f"{units}e-9"
+    billionths = tenths * percent * 10**6 + rng.choice([-1, 0, 1])
+    meter = rng.choice(["HI", "LO"]) if rng.random() < 0.01 else f"{billionths}e-9"
     return f"{tenths}e-1", meter
 
 
