@@ -1,29 +1,16 @@
 // The count table: the pairs in each zone, and what became of every reading.
-import markup
-import unicode
-import unicode/wrapping
+import ./columns { Column, first_baseline, row_padding }
 import ./palette
+import ./shares
 import ./study { Fate, Study }
 import ./svg { Font, Rect }
 import ./logs { Side }
 
-pub const row_padding = 14.0
-pub const first_baseline = 20.0
-const line_height = 16.0
 const column_width = 80.0
 
 data Row { label: Text, note: Text = "", swatch: Text? = none, cells: [Text; 2] }
 
 data Table { header: Row, rows: List<Row>, total: Row }
-
-// Only all of the pairs show as 100%, and only none of them as 0%.
-pub fn share(count: Int, total: Int) -> Text {
-  if total == 0 { return "–" }
-  tenths = (2000 * count + total) / (2 * total)
-  if tenths == 0 and count > 0 { return "<0.1%" }
-  if tenths == 1000 and count < total { return ">99.9%" }
-  "{tenths / 10}.{tenths % 10}%"
-}
 
 fn zone_table(study: Study) -> Table {
   // Each zone has a row with its own name, color and count, and one more row has the other pairs.
@@ -47,7 +34,7 @@ fn zone_table(study: Study) -> Table {
       label: zone.name,
       note: zone.meaning,
       swatch,
-      cells: [count.with_commas(), share(count, total)],
+      cells: [count.with_commas(), shares.text(count, total)],
     })
   }
 
@@ -55,13 +42,16 @@ fn zone_table(study: Study) -> Table {
   rows.push(Row {
     label: "Outside every zone",
     swatch: "white",
-    cells: [outside.with_commas(), share(outside, total)],
+    cells: [outside.with_commas(), shares.text(outside, total)],
   })
 
   Table {
     header: Row { label: "Zone", cells: ["Pairs", "Share"] },
     rows,
-    total: Row { label: "All plotted pairs", cells: [total.with_commas(), share(total, total)] },
+    total: Row {
+      label: "All plotted pairs",
+      cells: [total.with_commas(), shares.text(total, total)],
+    },
   }
 }
 
@@ -103,78 +93,42 @@ fn reading_table(study: Study) -> Table {
   }
 }
 
-// The space for the table, which grows downward as it's drawn.
-pub data Column { left: F64, right: F64, bottom: F64, drawing: Html = "" }
-
-// Breaks a line that's too wide between the characters that a person sees, so each keeps its
-// accents.
-fn break_to_fit(line: Str, font: Font) -> List<Text> {
-  if font.safe_width_of(line) <= font.room { return [line] }
-  var lines = List<Text>(), filled = 0.0
-  for character in unicode.graphemes(line) {
-    width = font.safe_width_of(character)
-    if lines.is_empty() or filled + width > font.room {
-      lines.push("")
-      filled = 0.0
-    }
-
-    lines[lines.size - 1].add(character)
-    filled += width
-  }
-
-  lines
-}
-
-// Prose fits by the usual estimate. Other text is measured with more care, and a word is broken
-// only if it's wider than a line.
-fn wrap(text: Str, font: Font) -> List<Text> {
-  lines = wrapping.at_spaces(text, font.room, word => font.width_of(word))
-  if lines.all(line => font.safe_width_of(line) <= font.room) { return lines }
-  wrapping
-    .at_spaces(text, font.room, word => font.safe_width_of(word))
-    .flat_map(line => break_to_fit(line, font))
-}
-
-pub fn Column.add_wrapped(edit self, left: F64, text: Str, font: Font) {
-  if text.is_blank() { return }
-  for line in wrap(text, font) {
-    @drawing.add(svg.text(left, @bottom + first_baseline, line, font))
-    @bottom += line_height
-  }
-}
-
-fn Column.add_row(edit self, row: Row, font: Font, rule_color: Str) {
-  baseline = @bottom + first_baseline
-  var left = @left
+fn add_row(edit column: Column, row: Row, font: Font, rule_color: Str) {
+  baseline = column.bottom + first_baseline
+  var left = column.left
   if row.swatch is some(color) {
-    @drawing.add(
-      svg.rect(Rect { left, top: @bottom + 7.0, width: 16.0, height: 16.0 }, color, svg.faint_ink)
+    column.drawing.add(
+      svg.rect(
+        Rect { left, top: column.bottom + 7.0, width: 16.0, height: 16.0 },
+        color,
+        svg.faint_ink,
+      )
     )
     left += 26.0
   }
 
   cell_font = Font { ..font, anchor: :end, room: column_width - 4.0 }
-  room = @right - 2.0 * column_width - left
-  @add_wrapped(left, row.label, Font { ..font, room })
-  @drawing.add(svg.text(@right - column_width, baseline, row.cells[0], cell_font))
-  @drawing.add(svg.text(@right, baseline, row.cells[1], cell_font))
-  @add_wrapped(left, row.note, Font { size: 12.0, color: svg.faint_ink, room })
-  @bottom += row_padding
-  @drawing.add(svg.line(@left, @bottom, @right, @bottom, rule_color))
+  room = column.right - 2.0 * column_width - left
+  column.add_wrapped(left, row.label, Font { ..font, room })
+  column.drawing.add(svg.text(column.right - column_width, baseline, row.cells[0], cell_font))
+  column.drawing.add(svg.text(column.right, baseline, row.cells[1], cell_font))
+  column.add_wrapped(left, row.note, Font { size: 12.0, color: svg.faint_ink, room })
+  column.bottom += row_padding
+  column.drawing.add(svg.line(column.left, column.bottom, column.right, column.bottom, rule_color))
 }
 
-fn Column.add_table(edit self, title: Str, counts: Table) {
-  @drawing.add(svg.heading(@left, @bottom + 16.0, title))
-  @bottom += 30.0
-  @add_row(counts.header, Font { color: svg.faint_ink }, svg.faint_ink)
-  for row in counts.rows { @add_row(row, Font {}, svg.rule_color) }
-  @add_row(counts.total, Font { is_bold: true }, "none")
+fn add_table(edit column: Column, title: Str, counts: Table) {
+  column.drawing.add(svg.heading(column.left, column.bottom + 16.0, title))
+  column.bottom += 30.0
+  add_row(edit column, counts.header, Font { color: svg.faint_ink }, svg.faint_ink)
+  for row in counts.rows { add_row(edit column, row, Font {}, svg.rule_color) }
+  add_row(edit column, counts.total, Font { is_bold: true }, "none")
 }
 
 pub fn draw(study: Study, left: F64, right: F64, top: F64) -> Column {
   var column = Column { left, right, bottom: top }
-  column.add_table("Pairs by zone", zone_table(study))
+  add_table(edit column, "Pairs by zone", zone_table(study))
   column.bottom += 24.0
-  column.add_table("Where every reading went", reading_table(study))
+  add_table(edit column, "Where every reading went", reading_table(study))
   column
 }

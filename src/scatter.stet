@@ -44,7 +44,7 @@ fn draw_zone_names(plot: Plot, grid: Grid, dots: [Pixel]) -> Html {
   obstacles = Obstacles.new(dots)
   var parts = List<Html>()
   for zone in grid.zones {
-    width = font.width_of(zone.name)
+    width = font.width_of_prose(zone.name)
     for polygon in zone.polygons {
       center = labels.find_place(outline_of(plot, polygon), width, obstacles) else continue
       parts.push(svg.text(center.x, center.y + 6.0, zone.name, font))

@@ -25,8 +25,9 @@ pub data Font {
   room: F64 = F64.infinity(),
 }
 
-// A generous estimate, since the viewer chooses the typeface.
-pub fn Font.width_of(self, words: Str) -> F64 {
+// A width is an estimate, since the viewer chooses the typeface. This one is for ordinary words, in
+// which the narrow letters make up for the broad ones.
+pub fn Font.width_of_prose(self, words: Str) -> F64 {
   capitals = words.bytes.count(byte => byte is 'A'..='Z' | '%')
   ems = 0.56 * F64(unicode.display_width(words)) + 0.2 * F64(capitals)
   ems * @size * if @is_bold { 1.08 } else { 1.0 }
@@ -40,22 +41,22 @@ fn is_narrow(c: Char) -> Bool {
   c is 'I' | 'f' | 'i' | 'j' | 'l' | 'r' | 't' | ' ' | '.' | ','
 }
 
-// `width_of` counts on narrow letters to make up for the broad ones, as they do in prose. This also
-// allows for a code, such as a lot's name, in which they don't.
-pub fn Font.safe_width_of(self, words: Str) -> F64 {
+// This estimate also allows for a code, such as a lot's name, whose letters may all be broad. It's
+// never less than the one for prose.
+pub fn Font.width_of_any_text(self, words: Str) -> F64 {
   var extra_ems = 0.0
   for c in words.chars {
     if is_broad(c) { extra_ems += 0.46 } else if is_narrow(c) { extra_ems -= 0.22 }
   }
 
-  @width_of(words) + max(extra_ems, 0.0) * @size
+  @width_of_prose(words) + max(extra_ems, 0.0) * @size
 }
 
 fn px(length: F64) -> Text { length.to_fixed(2).without_trailing_zeros() }
 
 // y is the baseline.
 pub fn text(x: F64, y: F64, words: Str, font: Font = Font {}) -> Html {
-  width = font.width_of(words)
+  width = font.width_of_prose(words)
   size = if width > font.room { font.size * font.room / width } else { font.size }
   weight = if font.is_bold { "bold" } else { "normal" }
   "<text x='{px(x)}' y='{px(y)}' font-size='{px(size)}' font-weight='{weight}' text-anchor='{font.anchor.name}' fill='{font.color}'>{words}</text>\n"

@@ -1,9 +1,10 @@
 // The verdict's rows, as CSV and as a table on the chart, and the warning of what they leave out.
 import csv
 import ./amounts
-import ./counts { Column }
+import ./columns { Column }
 import ./criteria { Criterion }
 import ./judging { Judgment, Row }
+import ./shares
 import ./study { Study, leaves_a_reading_out }
 import ./svg { Font, Rect }
 import ./zones { Grid }
@@ -19,7 +20,7 @@ const csv_header: List<Text> = [
 ]
 
 fn share_of(row: Row) -> Text {
-  if row.tally.plotted == 0 { "" } else { counts.share(row.tally.within, row.tally.plotted) }
+  if row.tally.plotted == 0 { "" } else { shares.text(row.tally.within, row.tally.plotted) }
 }
 
 pub fn to_csv(judgment: Judgment) -> Text {
@@ -80,10 +81,10 @@ fn next_line(column: Column, label_left: F64, label: Str, cells: [Text], font: F
   cell_font = Font { ..font, anchor: :end, room: column_width - 4.0 }
   for at, cell in cells {
     right = cells_left + F64(at + 1) * column_width
-    line.drawing.add(svg.text(right, column.bottom + counts.first_baseline, cell, cell_font))
+    line.drawing.add(svg.text(right, column.bottom + columns.first_baseline, cell, cell_font))
   }
 
-  line.bottom += counts.row_padding
+  line.bottom += columns.row_padding
   line.drawing.add(svg.line(line.left, line.bottom, line.right, line.bottom, svg.rule_color))
   line
 }
@@ -94,7 +95,7 @@ fn add_row(edit column: Column, row: Row) {
     row.tally.plotted.with_commas(),
     row.tally.within.with_commas(),
     row.tally.high_or_low.with_commas(),
-    counts.share(row.tally.within, row.tally.plotted),
+    shares.text(row.tally.within, row.tally.plotted),
     row.finding.words,
   ]
   stands_out = row.finding != :passed
