@@ -34,7 +34,7 @@ test "any text is drawn whole, at its own size, and inside its room" (
     .map(((glyph, length, has_space)) => glyph.text.repeat(length) + " ".repeat(Int(has_space)))
     .join("")
   var column = Column { left: 0.0, right: F64(room), bottom: 0.0 }
-  column.add_wrapped(0.0, text, Font { is_bold, room: F64(room) })
+  column.add_wrapped(text, Font { is_bold })
 
   lines = labels_in(column.drawing.text())
   expect lines.map(line => without_spaces(line.words)).join("") == without_spaces(text)

@@ -1,14 +1,10 @@
 // The count table: the pairs in each zone, and what became of every reading.
-import ./columns { Column, first_baseline, row_padding }
+import ./columns { Column, Row, RowStyle }
 import ./palette
 import ./shares
 import ./study { Fate, Study }
-import ./svg { Font, Rect }
+import ./svg { Font }
 import ./logs { Side }
-
-const column_width = 80.0
-
-data Row { label: Text, note: Text = "", swatch: Text? = none, cells: [Text; 2] }
 
 data Table { header: Row, rows: List<Row>, total: Row }
 
@@ -93,36 +89,16 @@ fn reading_table(study: Study) -> Table {
   }
 }
 
-fn add_row(edit column: Column, row: Row, font: Font, rule_color: Str) {
-  baseline = column.bottom + first_baseline
-  var left = column.left
-  if row.swatch is some(color) {
-    column.drawing.add(
-      svg.rect(
-        Rect { left, top: column.bottom + 7.0, width: 16.0, height: 16.0 },
-        color,
-        svg.faint_ink,
-      )
-    )
-    left += 26.0
-  }
-
-  cell_font = Font { ..font, anchor: :end, room: column_width - 4.0 }
-  room = column.right - 2.0 * column_width - left
-  column.add_wrapped(left, row.label, Font { ..font, room })
-  column.drawing.add(svg.text(column.right - column_width, baseline, row.cells[0], cell_font))
-  column.drawing.add(svg.text(column.right, baseline, row.cells[1], cell_font))
-  column.add_wrapped(left, row.note, Font { size: 12.0, color: svg.faint_ink, room })
-  column.bottom += row_padding
-  column.drawing.add(svg.line(column.left, column.bottom, column.right, column.bottom, rule_color))
-}
-
 fn add_table(edit column: Column, title: Str, counts: Table) {
-  column.drawing.add(svg.heading(column.left, column.bottom + 16.0, title))
-  column.bottom += 30.0
-  add_row(edit column, counts.header, Font { color: svg.faint_ink }, svg.faint_ink)
-  for row in counts.rows { add_row(edit column, row, Font {}, svg.rule_color) }
-  add_row(edit column, counts.total, Font { is_bold: true }, "none")
+  style = RowStyle { cell_width: 80.0 }
+  faint = RowStyle { ..style, font: Font { color: svg.faint_ink }, rule_color: svg.faint_ink }
+  bold = RowStyle { ..style, font: Font { is_bold: true }, rule_color: "none" }
+
+  column.add_heading(title)
+  column.bottom += 10.0
+  column.add_row(counts.header, faint)
+  for row in counts.rows { column.add_row(row, style) }
+  column.add_row(counts.total, bold)
 }
 
 pub fn draw(study: Study, left: F64, right: F64, top: F64) -> Column {

@@ -25,6 +25,7 @@ fn break_to_fit(line: Str, font: Font) -> List<Text> {
 // Text is wrapped as prose, unless one of those lines could turn out too wide. A word is broken
 // only if it's wider than a line.
 pub fn wrap(text: Str, font: Font) -> List<Text> {
+  if text.is_blank() { return [] }
   lines = wrapping.at_spaces(text, font.room, word => font.width_of_prose(word))
   if lines.all(line => font.width_of_any_text(line) <= font.room) { return lines }
   wrapping

@@ -1,19 +1,21 @@
 // The verdict's rows, as CSV and as a table on the chart, and the warning of what they leave out.
 import csv
 import ./amounts
-import ./columns { Column }
+import ./columns { Column, RowStyle }
 import ./criteria { Criterion }
 import ./judging { Judgment, Row }
 import ./shares
 import ./study { Study, leaves_a_reading_out }
-import ./svg { Font, Rect }
+import ./svg { Font }
 import ./zones { Grid }
 
-const column_width = 110.0
 const indent = 14.0
-const shade = "#e4e4e4"
+const style = RowStyle { cell_width: 110.0, left_indent: indent, right_indent: indent }
 
-const headings: List<Text> = ["Plotted", "Within", "High or low", "Share", "Result"]
+const header = columns.Row {
+  label: "Group",
+  cells: ["Plotted", "Within", "High or low", "Share", "Result"],
+}
 
 const csv_header: List<Text> = [
   "criterion", "group", "plotted", "within", "high_or_low", "share", "result",
@@ -72,23 +74,6 @@ fn requirement_text(criterion: Criterion, grid: Grid) -> Text {
     + "A row needs at least {criterion.min_pairs.with_noun("plotted pair", "plotted pairs")}."
 }
 
-// Draws a label and its cells below the column, and leaves the caller to add them to it.
-fn next_line(column: Column, label_left: F64, label: Str, cells: [Text], font: Font) -> Column {
-  var line = Column { left: column.left, right: column.right, bottom: column.bottom }
-  cells_left = line.right - indent - F64(cells.size) * column_width
-  line.add_wrapped(label_left, label, Font { ..font, room: cells_left - label_left })
-
-  cell_font = Font { ..font, anchor: :end, room: column_width - 4.0 }
-  for at, cell in cells {
-    right = cells_left + F64(at + 1) * column_width
-    line.drawing.add(svg.text(right, column.bottom + columns.first_baseline, cell, cell_font))
-  }
-
-  line.bottom += columns.row_padding
-  line.drawing.add(svg.line(line.left, line.bottom, line.right, line.bottom, svg.rule_color))
-  line
-}
-
 // A row that doesn't pass is bold and shaded, and has a bar beside it. None of that needs color.
 fn add_row(edit column: Column, row: Row) {
   cells: List<Text> = [
@@ -99,42 +84,32 @@ fn add_row(edit column: Column, row: Row) {
     row.finding.words,
   ]
   stands_out = row.finding != :passed
-  left = column.left + if row.group is none { indent } else { 2.0 * indent }
-  line = next_line(column, left, row.group else "All pairs", cells, Font { is_bold: stands_out })
-  if stands_out {
-    bar = Rect {
-      left: line.left,
-      top: column.bottom,
-      width: 5.0,
-      height: line.bottom - column.bottom,
-    }
-
-    column.drawing.add(svg.rect(Rect { ..bar, width: line.right - line.left }, shade))
-    column.drawing.add(svg.rect(bar, svg.ink))
-  }
-
-  column.drawing.add(line.drawing)
-  column.bottom = line.bottom
+  column.add_row(
+    columns.Row { label: row.group else "All pairs", cells },
+    RowStyle {
+      ..style,
+      left_indent: if row.group is none { indent } else { 2.0 * indent },
+      font: Font { is_bold: stands_out },
+      is_shaded: stands_out,
+    },
+  )
 }
 
 pub fn draw(judgment: Judgment, grid: Grid, left: F64, right: F64, top: F64) -> Column {
-  room = right - left
   method = "A share is of the plotted pairs, but a result is of the high or low ones too. "
     + "A row is undecided if it depends on how those would have turned out."
 
-  var column = Column { left, right, bottom: top + 20.0 }
-  column.drawing.add(svg.heading(left, top + 16.0, "Acceptance criteria"))
-  column.add_wrapped(left, method, Font { color: svg.faint_ink, room })
+  var column = Column { left, right, bottom: top }
+  column.add_heading("Acceptance criteria")
+  column.add_wrapped(method, Font { color: svg.faint_ink })
   for section in judgment.sections {
     column.bottom += 16.0
-    column.add_wrapped(left, section.criterion.name, Font { size: 14.0, is_bold: true, room })
+    column.add_wrapped(section.criterion.name, Font { size: 14.0, is_bold: true })
     column.bottom += 4.0
-    column.add_wrapped(left, requirement_text(section.criterion, grid), Font { room })
+    column.add_wrapped(requirement_text(section.criterion, grid), Font {})
     column.bottom += 10.0
 
-    header = next_line(column, left + indent, "Group", headings, Font { color: svg.faint_ink })
-    column.drawing.add(header.drawing)
-    column.bottom = header.bottom
+    column.add_row(header, RowStyle { ..style, font: Font { color: svg.faint_ink } })
     for row in section.rows { add_row(edit column, row) }
   }
 
