@@ -39,7 +39,7 @@ pub fn draw(study: Study, title: Str, judgment: Judgment? = none) -> Text {
     + "A point on a border takes the more serious zone."
 
   // A warning takes the line under the verdict, and moves the rest of the page down.
-  warning = if judgment is none { none } else { verdict_table.unjudged_text(study) }
+  warning = (judgment?.unjudged).map(unjudged => verdict_table.unjudged_text(unjudged, study))
   shift = if warning is none { 0.0 } else { 26.0 }
 
   scatter_area = Rect { left: 120.0, top: 160.0 + shift, width: 560.0, height: 560.0 }

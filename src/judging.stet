@@ -4,7 +4,7 @@ part proofs/judging
 
 import ./criteria { Criterion }
 import ./logs { Value }
-import ./study { Comparison, Study }
+import ./study { Comparison, Study, leaves_a_reading_out }
 import ./units { Scale }
 
 // The counts of the pairs that a row covers.
@@ -29,7 +29,11 @@ pub data Row { group: Text?, tally: Tally, finding: Finding }
 // One criterion's rows: that for all pairs, and then one for each group.
 pub data Section { criterion: Criterion, rows: List<Row> }
 
-pub data Judgment { sections: List<Section> }
+// How many of each log's readings are in no row, since they have no partner.
+pub data Unjudged { meter: Int, reference: Int }
+
+// `unjudged` is none if every reading paired. Otherwise the verdict comes with a warning.
+pub data Judgment { sections: List<Section>, unjudged: Unjudged? }
 
 spec fn is_covered(study: Study, criterion: Criterion, comparison: Comparison) -> Bool {
   scales = study.grid.scales
@@ -195,12 +199,23 @@ fn judge_section(
   Section { criterion, rows }
 }
 
+fn find_unjudged(study: Study) -> Unjudged? {
+  claim (result is not none) == leaves_a_reading_out(study)
+  claim if result is some(Unjudged { meter, reference }) {
+    meter == study.count_unpaired(:meter) and reference == study.count_unpaired(:reference)
+  }
+
+  (meter, reference) = (study.count_unpaired(:meter), study.count_unpaired(:reference))
+  if meter == 0 and reference == 0 { none } else { Unjudged { meter, reference } }
+}
+
 // `groups` has the group of each of the meter's readings, or is empty if there are no groups.
 pub fn judge(study: Study, criteria: [Criterion], groups: [Text]) -> Judgment {
   require groups.is_empty() or groups.size == study.meter.size
   claim result.sections.map(section => section.criterion) == criteria
   claim every section in result.sections { is_section_of(study, groups, section) }
   claim groups.is_empty() or every section in result.sections { adds_up(section.rows) }
+  claim (result.unjudged is not none) == leaves_a_reading_out(study)
 
   members = pairs_by_group(study, groups)
   sections = criteria.map(criterion => judge_section(study, criterion, members))
@@ -209,7 +224,7 @@ pub fn judge(study: Study, criteria: [Criterion], groups: [Text]) -> Judgment {
     groups_add_up(study, groups, section)
   }
 
-  Judgment { sections }
+  Judgment { sections, unjudged: find_unjudged(study) }
 }
 
 pub fn Judgment.verdict(self) -> Verdict {

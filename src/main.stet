@@ -182,6 +182,10 @@ fn write(file: cli.File?, text: Str) {
   }
 }
 
+fn warn(message: Str) {
+  Log.line("zonechart: warning: {system.unquoted_line(message)}")
+}
+
 // Returns the exit code.
 fn run(options: Options) -> u8 {
   // Nothing is saved or printed until every input is accepted, and the outputs are found safe.
@@ -220,9 +224,7 @@ fn run(options: Options) -> u8 {
   refuse_one_file_as_both_logs(options)
   Results { study, judgment } = read_study(options)
   refuse_to_overwrite(options)
-  if judgment is not none and verdict_table.unjudged_text(study) is some(warning) {
-    Log.line("zonechart: warning: {system.unquoted_line(warning)}")
-  }
+  if judgment?.unjudged is some(unjudged) { warn(verdict_table.unjudged_text(unjudged, study)) }
 
   if options.pairs is some(file) { write(file, listing.to_csv(study)) }
   if (options.verdict, judgment) is (some(file), some(found)) {
@@ -231,7 +233,7 @@ fn run(options: Options) -> u8 {
 
   write(options.out, chart.draw(study, options.title, judgment))
   if study.comparisons.is_empty() {
-    Log.line("zonechart: warning: no readings paired; check the solutions' names and the clocks")
+    warn("no readings paired; check the solutions' names and the clocks")
   }
 
   if judgment is some(found) { found.verdict().exit_code } else { 0 }

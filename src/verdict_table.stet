@@ -3,9 +3,9 @@ import csv
 import ./amounts
 import ./columns { Column, RowStyle }
 import ./criteria { Criterion }
-import ./judging { Judgment, Row }
+import ./judging { Judgment, Row, Unjudged }
 import ./shares
-import ./study { Study, leaves_a_reading_out }
+import ./study { Study }
 import ./svg { Font }
 import ./zones { Grid }
 
@@ -46,14 +46,10 @@ pub fn to_csv(judgment: Judgment) -> Text {
   out.take_text()
 }
 
-pub fn unjudged_text(study: Study) -> Text? {
-  claim (result is not none) == leaves_a_reading_out(study)
-
-  meter = study.count_unpaired(:meter)
-  reference = study.count_unpaired(:reference)
-  if meter == 0 and reference == 0 { return none }
-  "{meter} of {study.meter.size} meter readings and {reference} of {study.reference.size} "
-    + "reference readings have no partner, and weren't judged"
+pub fn unjudged_text(unjudged: Unjudged, study: Study) -> Text {
+  meter = "{unjudged.meter} of {study.meter.size} meter readings"
+  reference = "{unjudged.reference} of {study.reference.size} reference readings"
+  "{meter} and {reference} have no partner, and weren't judged"
 }
 
 fn range_text(criterion: Criterion, unit: Str) -> Text {
