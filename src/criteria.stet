@@ -49,14 +49,16 @@ pub type CriteriaError =
   | empty_range(criterion: Text)
   | too_large_to_convert(criterion: Text, bound: Amount)
 
-pub fn CriteriaError.message(self) -> Text {
-  match self {
-    :bad_json(reason) => reason
-    :repeated_name(name) => "two criteria are named {name}"
-    :unknown_zone(criterion, zone) => "criterion {criterion}: there's no zone named {zone}"
-    :empty_range(criterion) => "criterion {criterion}: \"from\" must be less than \"below\""
-    :too_large_to_convert(criterion, bound) =>
-      "criterion {criterion}: {units.too_large_text(bound)}"
+pub CriteriaError is Shown {
+  fn text(self) -> Text {
+    match self {
+      :bad_json(reason) => reason
+      :repeated_name(name) => "two criteria are named {name}"
+      :unknown_zone(criterion, zone) => "criterion {criterion}: there's no zone named {zone}"
+      :empty_range(criterion) => "criterion {criterion}: \"from\" must be less than \"below\""
+      :too_large_to_convert(criterion, bound) =>
+        "criterion {criterion}: {units.too_large_text(bound)}"
+    }
   }
 }
 

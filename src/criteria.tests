@@ -11,7 +11,7 @@ fn parsed(text: Str, grid: Str = three_zones) -> Criteria { parse(text, zones.pa
 
 fn complaint(text: Str) -> Text {
   grid = zones.parse(three_zones)
-  _ = parse(text, grid) catch error { return error.message() }
+  _ = parse(text, grid) catch error { return error.text() }
   "accepted"
 }
 

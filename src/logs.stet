@@ -35,20 +35,22 @@ pub type Problem =
   | number_does_not_fit(Text)
   | too_large_to_convert(Amount)
 
-pub fn LogError.message(self) -> Text {
-  reason = match @problem {
-    :not_csv(kind) => "{kind.message()}"
-    :cell_runs_past_line => "a quote isn't closed on the line where it opens"
-    :missing_column(name) => "the header has no column named {name}"
-    :repeated_column(name) => "the header has more than one column named {name}"
-    :blank_cell(column) => "the {column} is blank"
-    :bad_time(cell) => "\"{cell}\" isn't a date and time, such as 2027-01-07 09:30:00"
-    :bad_value(cell) => "\"{cell}\" isn't a number, HI or LO"
-    :number_does_not_fit(cell) => "{cell} has more than 9 decimal places, or is beyond a billion"
-    :too_large_to_convert(amount) => units.too_large_text(amount)
-  }
+pub LogError is Shown {
+  fn text(self) -> Text {
+    reason = match @problem {
+      :not_csv(kind) => "{kind.message()}"
+      :cell_runs_past_line => "a quote isn't closed on the line where it opens"
+      :missing_column(name) => "the header has no column named {name}"
+      :repeated_column(name) => "the header has more than one column named {name}"
+      :blank_cell(column) => "the {column} is blank"
+      :bad_time(cell) => "\"{cell}\" isn't a date and time, such as 2027-01-07 09:30:00"
+      :bad_value(cell) => "\"{cell}\" isn't a number, HI or LO"
+      :number_does_not_fit(cell) => "{cell} has more than 9 decimal places, or is beyond a billion"
+      :too_large_to_convert(amount) => units.too_large_text(amount)
+    }
 
-  "line {@line}: {reason}"
+    "line {@line}: {reason}"
+  }
 }
 
 pub fn Value.text(self) -> Text {

@@ -7,7 +7,7 @@ fn value_of(cell: Str) -> Value { readings_in("S1,2027-01-07 09:00,{cell}")[0].v
 fn time_of(cell: Str) -> Time { readings_in("S1,{cell},100")[0].time }
 
 fn complaint(text: Str, by: Str? = none) -> Text {
-  _ = parse(text, by) catch error { return error.message() }
+  _ = parse(text, by) catch error { return error.text() }
   "accepted"
 }
 

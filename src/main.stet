@@ -52,31 +52,27 @@ table Trouble  | exit_code: u8 {
 
 data Failure { trouble: Trouble, message: Text }
 
-fn read_text(file: cli.File) -> Text {
-  io.read_text(file.path()) catch error {
+fn read_input<T: Owned, E: Shown>(file: cli.File, parse: fn(Str) -> T fails E) -> T {
+  text = io.read_text(file.path()) catch error {
     fail Failure { trouble: :cannot_read, message: error.unquoted() }
+  }
+
+  parse(text) catch mistake {
+    fail Failure { trouble: :bad_input, message: "{file.text()}: {mistake}" }
   }
 }
 
+// The claims on `read_study` tell the inputs apart by these three names.
 fn read_log(file: cli.File, by: Str?, scale: Scale) -> LogFile {
-  text = read_text(file)
-  logs.parse(text, by, scale) catch error {
-    fail Failure { trouble: :bad_input, message: "{file.text()}: {error.message()}" }
-  }
+  read_input(file, text => logs.parse(text, by, scale))
 }
 
 fn read_grid(file: cli.File, log_units: LogUnits) -> Grid {
-  text = read_text(file)
-  zones.parse(text, log_units) catch error {
-    fail Failure { trouble: :bad_input, message: "{file.text()}: {error.message()}" }
-  }
+  read_input(file, text => zones.parse(text, log_units))
 }
 
 fn read_criteria(file: cli.File, grid: Grid) -> Criteria {
-  text = read_text(file)
-  criteria.parse(text, grid) catch error {
-    fail Failure { trouble: :bad_input, message: "{file.text()}: {error.message()}" }
-  }
+  read_input(file, text => criteria.parse(text, grid))
 }
 
 // Every reading would pair with itself, and the meter would look perfect.

@@ -58,14 +58,17 @@ pub type GridError =
 
 fn Place.text(self) -> Text { "polygon {@number} of zone {@zone}" }
 
-pub fn GridError.message(self) -> Text {
-  match self {
-    :bad_json(reason) => reason
-    :unknown_unit(unit) => "the unit is \"{unit}\", but must be mg/dL or mmol/L if a log's is given"
-    :repeated_name(name) => "two zones are named {name}"
-    :too_large_to_convert(place, amount) => "{place.text()}: {units.too_large_text(amount)}"
-    :bad_polygon(place, flaw) => "{place.text()}: {flaw.message()}"
-    :overlap(a, b, overlap) => "{a.text()} overlaps {b.text()}: {overlap.message()}"
+pub GridError is Shown {
+  fn text(self) -> Text {
+    match self {
+      :bad_json(reason) => reason
+      :unknown_unit(unit) =>
+        "the unit is \"{unit}\", but must be mg/dL or mmol/L if a log's is given"
+      :repeated_name(name) => "two zones are named {name}"
+      :too_large_to_convert(place, amount) => "{place.text()}: {units.too_large_text(amount)}"
+      :bad_polygon(place, flaw) => "{place.text()}: {flaw.message()}"
+      :overlap(a, b, overlap) => "{a.text()} overlaps {b.text()}: {overlap.message()}"
+    }
   }
 }
 

@@ -6,7 +6,7 @@ fn zone_at(text: Str) -> Text {
 }
 
 fn complaint(text: Str, logs: LogUnits = LogUnits {}) -> Text {
-  _ = parse(text, logs) catch error { return error.message() }
+  _ = parse(text, logs) catch error { return error.text() }
   "accepted"
 }
 
