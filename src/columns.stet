@@ -11,6 +11,8 @@ const swatch_room = 26.0
 // A part of the page that grows downward as it's drawn.
 pub data Column { left: F64, right: F64, bottom: F64, drawing: Html = "" }
 
+pub fn Column.width(self) -> F64 { @right - @left }
+
 // The note goes under the label, and the swatch is the color of a square before it.
 pub data Row { label: Text, note: Text = "", swatch: Text? = none, cells: List<Text> }
 
@@ -36,13 +38,13 @@ fn Column.add_lines(edit self, left: F64, lines: [Text], font: Font) {
 }
 
 pub fn Column.add_wrapped(edit self, text: Str, font: Font) {
-  fitted = Font { ..font, room: @right - @left }
+  fitted = Font { ..font, room: @width() }
   @add_lines(@left, line_breaks.wrap(text, fitted), fitted)
 }
 
 // Shades the space that's about to be drawn in, and puts a bar beside it.
 fn Column.shade(edit self, height: F64) {
-  area = Rect { left: @left, top: @bottom, width: @right - @left, height }
+  area = Rect { left: @left, top: @bottom, width: @width(), height }
   @drawing.add(svg.rect(area, "#e4e4e4"))
   @drawing.add(svg.rect(Rect { ..area, width: 5.0 }, svg.ink))
 }

@@ -93,11 +93,11 @@ pub fn dot_layer(id: Str, color: Str, dots: [Html]) -> Html {
 
 pub fn faded(opacity: F64, shapes: [Html]) -> Html { "<g opacity='{px(opacity)}'>\n{shapes}</g>\n" }
 
-pub fn document(title: Str, width: F64, height: F64, parts: [Html]) -> Text {
+pub fn document(title: Str, width: F64, height: F64, drawing: Html) -> Text {
   page: Html = """
     <svg xmlns='http://www.w3.org/2000/svg' width='{px(width)}' height='{px(height)}' viewBox='0 0 {px(width)} {px(height)}' font-family='Helvetica, Arial, sans-serif'>
     <title>{title}</title>
-    {rect(Rect { left: 0.0, top: 0.0, width, height }, "white")}{parts}</svg>
+    {rect(Rect { left: 0.0, top: 0.0, width, height }, "white")}{drawing}</svg>
 
     """
   page.xml()

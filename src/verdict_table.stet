@@ -91,11 +91,10 @@ fn add_row(edit column: Column, row: Row) {
   )
 }
 
-pub fn draw(judgment: Judgment, grid: Grid, left: F64, right: F64, top: F64) -> Column {
+pub fn add_to(edit column: Column, judgment: Judgment, grid: Grid) {
   method = "A share is of the plotted pairs, but a result is of the high or low ones too. "
     + "A row is undecided if it depends on how those would have turned out."
 
-  var column = Column { left, right, bottom: top }
   column.add_heading("Acceptance criteria")
   column.add_wrapped(method, Font { color: svg.faint_ink })
   for section in judgment.sections {
@@ -108,6 +107,4 @@ pub fn draw(judgment: Judgment, grid: Grid, left: F64, right: F64, top: F64) -> 
     column.add_row(header, RowStyle { ..style, font: Font { color: svg.faint_ink } })
     for row in section.rows { add_row(edit column, row) }
   }
-
-  column
 }

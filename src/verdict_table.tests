@@ -17,7 +17,11 @@ test "names are quoted, and can't run as formulas" {
 
 const in_good = `"name": "In Good", "zone": "Good", "percent": 60`
 
-fn drawn(judgment: Judgment) -> Column { draw(judgment, study_of("").grid, 0.0, 1100.0, 0.0) }
+fn drawn(judgment: Judgment) -> Column {
+  var column = Column { left: 0.0, right: 1100.0, bottom: 0.0 }
+  add_to(edit column, judgment, study_of("").grid)
+  column
+}
 
 test "the table shows every row, under its criterion" {
   judgment = judgment_of("90,90 90,95 90,10 90,HI", in_good, ["L2", "L2", "L2", "<b>"])
