@@ -30,7 +30,15 @@ pub Unit is FromText {
 // A log that has no unit here is in the zones'.
 pub data LogUnits { meter: Unit? = none, reference: Unit? = none }
 
-pub data Scales { zones: Scale = 1, meter: Scale = 1, reference: Scale = 1 }
+// From the unit of a log that differs from the zones', to theirs.
+pub data Conversion { from: Unit, to: Unit }
+
+pub data Scales {
+  zones: Scale = 1,
+  meter: Scale = 1,
+  reference: Scale = 1,
+  conversion: Conversion? = none,
+}
 
 spec fn mg_dl_in(unit: Unit) -> Int {
   if unit == :mmol_l { 18 } else { 1 }
@@ -57,19 +65,23 @@ pub fn scales_for(zones_unit: Str, logs: LogUnits) -> Scales? {
   zones = try Unit.read(unicode.trim(zones_unit))
   (meter, reference) = (logs.meter else zones, logs.reference else zones)
   if meter == zones and reference == zones { return Scales {} }
-  Scales { zones: zones.in_mg_dl, meter: meter.in_mg_dl, reference: reference.in_mg_dl }
+  Scales {
+    zones: zones.in_mg_dl,
+    meter: meter.in_mg_dl,
+    reference: reference.in_mg_dl,
+    conversion: Conversion { from: if meter != zones { meter } else { reference }, to: zones },
+  }
 }
 
 // Says which logs were converted, and how. It's none if neither was.
 pub fn Scales.conversion_text(self) -> Text? {
-  subject = match (@meter != @zones, @reference != @zones) {
-    (false, false) => return none
-    (true, false) => "The meter log was"
-    (false, true) => "The reference log was"
-    (true, true) => "The meter and reference logs were"
+  Conversion { from, to } = try @conversion
+  subject = match (@meter == @zones, @reference == @zones) {
+    (true, _) => "The reference log was"
+    (_, true) => "The meter log was"
+    else => "The meter and reference logs were"
   }
 
-  (from, to) = if @zones == 1 { (Unit.mmol_l, Unit.mg_dl) } else { (Unit.mg_dl, Unit.mmol_l) }
   "{subject} converted from {from} to {to}, with 1 mmol/L = {mg_dl_per_mmol_l} mg/dL."
 }
 

@@ -15,10 +15,14 @@ test "nothing is scaled unless a log is converted" {
 }
 
 test "once a log is converted, every input in mmol/L is scaled" {
-  expect scales_for("mg/dL", LogUnits { meter: :mmol_l }) == Scales { meter: 18 }
+  to_mg_dl = Conversion { from: :mmol_l, to: :mg_dl }
+  to_mmol_l = Conversion { from: :mg_dl, to: :mmol_l }
+  expect scales_for("mg/dL", LogUnits { meter: :mmol_l })
+    == Scales { meter: 18, conversion: to_mg_dl }
   expect scales_for("\u{a0}MMOL/L\t", LogUnits { meter: :mg_dl })
-    == Scales { zones: 18, reference: 18 }
-  expect scales_for("mmol/L", LogUnits { meter: :mg_dl, reference: :mg_dl }) == Scales { zones: 18 }
+    == Scales { zones: 18, reference: 18, conversion: to_mmol_l }
+  expect scales_for("mmol/L", LogUnits { meter: :mg_dl, reference: :mg_dl })
+    == Scales { zones: 18, conversion: to_mmol_l }
 }
 
 test "a log can't have a unit if the zones' is unknown" {
