@@ -1,6 +1,7 @@
 // Points and edges in the plane of the chart. Every test is exact: it multiplies whole numbers, and
 // never divides.
 import ./amounts { Amount }
+import ./units { Scale }
 
 // x is the reference value, and y is the meter's.
 pub data Point { x: Amount, y: Amount }
@@ -9,9 +10,12 @@ pub data Edge { start: Point, end: Point }
 
 pub fn Edge.reversed(self) -> Edge { Edge { start: @end, end: @start } }
 
-pub fn Point.text(self) -> Text { "({amounts.text(@x)}, {amounts.text(@y)})" }
+// Writes a corner in its file's own numbers, given what they were multiplied by.
+pub fn Point.text(self, scale: Scale) -> Text {
+  "({amounts.text(units.unscaled(@x, scale))}, {amounts.text(units.unscaled(@y, scale))})"
+}
 
-pub fn Edge.text(self) -> Text { "from {@start.text()} to {@end.text()}" }
+pub fn Edge.text(self, scale: Scale) -> Text { "from {@start.text(scale)} to {@end.text(scale)}" }
 
 // Twice the area of a triangle, which is negative if its corners run clockwise. Arithmetic in a
 // spec has no limit on its size.

@@ -5,13 +5,14 @@
 // or rounded.
 import ./geometry { Edge, Point, cut_through_each_other, lies_on }
 import ./polygons { Polygon, is_covered, is_on_border }
+import ./units { Scale }
 
 pub type Overlap = edges_cross(Edge, Edge) | beside_corner(Point)
 
-pub fn Overlap.message(self) -> Text {
+pub fn Overlap.message(self, scale: Scale) -> Text {
   match self {
-    :edges_cross(a, b) => "the edge {a.text()} crosses the edge {b.text()}"
-    :beside_corner(corner) => "both cover the area beside {corner.text()}"
+    :edges_cross(a, b) => "the edge {a.text(scale)} crosses the edge {b.text(scale)}"
+    :beside_corner(corner) => "both cover the area beside {corner.text(scale)}"
   }
 }
 

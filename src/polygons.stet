@@ -2,6 +2,7 @@
 part proofs/polygons
 
 import ./geometry { Edge, Point, cut_through_each_other, is_right_of, lies_on, signed_area }
+import ./units { Scale }
 
 // The edges run counterclockwise, so the inside is on the left of each.
 pub type Polygon { pub readonly edges: List<Edge> }
@@ -45,11 +46,11 @@ pub spec fn has_shape(polygon: Polygon, corners: [Point]) -> Bool {
 
 pub type Flaw = too_few_corners | crosses_itself(Edge, Edge) | touches_itself(Point)
 
-pub fn Flaw.message(self) -> Text {
+pub fn Flaw.message(self, scale: Scale) -> Text {
   match self {
     :too_few_corners => "it has fewer than three corners"
-    :crosses_itself(a, b) => "its edge {a.text()} crosses its edge {b.text()}"
-    :touches_itself(corner) => "it touches itself at {corner.text()}"
+    :crosses_itself(a, b) => "its edge {a.text(scale)} crosses its edge {b.text(scale)}"
+    :touches_itself(corner) => "it touches itself at {corner.text(scale)}"
   }
 }
 

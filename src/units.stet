@@ -101,3 +101,11 @@ pub fn scaled(amount: Amount, scale: Scale) -> Amount {
 
   Number.units(amount.units * scale)
 }
+
+// Returns a number as its file gave it.
+pub fn unscaled(number: Amount, scale: Scale) -> Amount {
+  require number.units % scale == 0
+  claim result.units * scale == number.units
+
+  Number.units(number.units / scale)
+}

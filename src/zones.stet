@@ -3,8 +3,8 @@ import json { Json }
 import unicode
 import ./amounts { Amount }
 import ./geometry { Point }
-import ./overlaps { Overlap, stay_outside_each_other }
-import ./polygons { Flaw, Polygon, has_shape, is_covered, is_on_border }
+import ./overlaps { stay_outside_each_other }
+import ./polygons { Polygon, has_shape, is_covered, is_on_border }
 import ./units { LogUnits, Scale, Scales }
 
 pub data Zone { name: Text, meaning: Text, polygons: List<Polygon> }
@@ -53,8 +53,8 @@ pub type GridError =
   | unknown_unit(Text)
   | repeated_name(Text)
   | too_large_to_convert(Place, Amount)
-  | bad_polygon(Place, Flaw)
-  | overlap(Place, Place, Overlap)
+  | bad_polygon(Place, reason: Text)
+  | overlap(Place, Place, reason: Text)
 
 fn Place.text(self) -> Text { "polygon {@number} of zone {@zone}" }
 
@@ -66,8 +66,8 @@ pub GridError is Shown {
         "the unit is \"{unit}\", but must be mg/dL or mmol/L if a log's is given"
       :repeated_name(name) => "two zones are named {name}"
       :too_large_to_convert(place, amount) => "{place.text()}: {units.too_large_text(amount)}"
-      :bad_polygon(place, flaw) => "{place.text()}: {flaw.message()}"
-      :overlap(a, b, overlap) => "{a.text()} overlaps {b.text()}: {overlap.message()}"
+      :bad_polygon(place, reason) => "{place.text()}: {reason}"
+      :overlap(a, b, reason) => "{a.text()} overlaps {b.text()}: {reason}"
     }
   }
 }
@@ -90,13 +90,8 @@ spec fn is_as_written(zone: Zone, entry: ZoneEntry, scale: Scale) -> Bool {
 fn build_polygon(outline: [(Amount, Amount)], scale: Scale, place: Place) -> Polygon {
   claim if succeeds { follows_outline(result, outline, scale) }
 
-  for (x, y) in outline {
-    if not units.fits(x, scale) { fail GridError.too_large_to_convert(place, x) }
-    if not units.fits(y, scale) { fail GridError.too_large_to_convert(place, y) }
-  }
-
   corners = outline.map(((x, y)) => Point { x: units.scaled(x, scale), y: units.scaled(y, scale) })
-  Polygon.new(corners) catch flaw { fail GridError.bad_polygon(place, flaw) }
+  Polygon.new(corners) catch flaw { fail GridError.bad_polygon(place, flaw.message(scale)) }
 }
 
 fn build_zone(entry: ZoneEntry, scale: Scale) -> Zone {
@@ -110,7 +105,7 @@ fn build_zone(entry: ZoneEntry, scale: Scale) -> Zone {
   Zone { name: entry.name, meaning: entry.meaning, polygons: built }
 }
 
-fn refuse_overlaps(zones: [Zone]) {
+fn refuse_overlaps(zones: [Zone], scale: Scale) {
   claim succeeds == have_no_overlap(polygons_of(zones))
 
   var checked = List<(Place, Polygon)>()
@@ -126,7 +121,7 @@ fn refuse_overlaps(zones: [Zone]) {
       place = Place { zone: zone.name, number: at + 1 }
       for (other_place, other) in checked {
         if overlaps.find_overlap(other, polygon) is some(overlap) {
-          fail GridError.overlap(other_place, place, overlap)
+          fail GridError.overlap(other_place, place, overlap.message(scale))
         }
       }
 
@@ -141,21 +136,34 @@ fn decode(text: Str) -> GridFile {
   }
 }
 
-fn build_grid(file: GridFile, scales: Scales) -> Grid {
+fn find_corner_too_large(entries: [ZoneEntry], scale: Scale) -> GridError? {
+  for entry in entries {
+    for at, outline in entry.polygons {
+      numbers = outline.flat_map(((x, y)) => [x, y])
+      if numbers.first_where(number => not units.fits(number, scale)) is some(too_large) {
+        return :too_large_to_convert(Place { zone: entry.name, number: at + 1 }, too_large)
+      }
+    }
+  }
+
+  none
+}
+
+fn build_zones(entries: [ZoneEntry], scale: Scale) -> List<Zone> {
   var zones = List<Zone>()
-  for severity, entry in file.zones {
+  for severity, entry in entries {
     invariant zones.size == severity
-      and every done, zone in zones { is_as_written(zone, file.zones[done], scales.zones) }
+      and every done, zone in zones { is_as_written(zone, entries[done], scale) }
 
     if zones.any(zone => unicode.trim(zone.name) == unicode.trim(entry.name)) {
       fail GridError.repeated_name(entry.name)
     }
 
-    zones.push(build_zone(entry, scales.zones))
+    zones.push(build_zone(entry, scale))
   }
 
-  refuse_overlaps(zones)
-  Grid { unit: file.unit, scales, zones }
+  refuse_overlaps(zones, scale)
+  zones
 }
 
 pub fn parse(text: Str, logs: LogUnits = LogUnits {}) -> Grid {
@@ -172,11 +180,12 @@ pub fn parse(text: Str, logs: LogUnits = LogUnits {}) -> Grid {
 
   file = decode(text)
   scales = units.scales_for(file.unit, logs) else fail GridError.unknown_unit(file.unit)
-  build_grid(file, scales) catch error {
-    // A flaw or an overlap is found again unscaled, so that its message has the file's own numbers.
-    if scales.zones != 1 { _ = build_grid(file, Scales {}) }
-    fail error
-  }
+
+  // Zones that can't be scaled are checked as written, since any other mistake is reported first.
+  too_large = find_corner_too_large(file.zones, scales.zones)
+  zones = build_zones(file.zones, if too_large is none { scales.zones } else { 1 })
+  if too_large is some(error) { fail error }
+  Grid { unit: file.unit, scales, zones }
 }
 
 spec fn is_in_zone(zone: Zone, point: Point) -> Bool {
