@@ -1,8 +1,8 @@
-// Axes with round ticks. Their values are exact, and are counted in billionths.
+// Axes with round ticks. Their values are scaled numbers, counted exactly in billionths.
 import decimal
 import ./units { Scale }
 
-// The range of an Amount, or of the difference between two.
+// The range of a Scaled, or of the difference between two.
 pub type Billionths = Int where -2_000_000_000_000_000_000 <= it <= 2_000_000_000_000_000_000
 
 // The axis's values have been multiplied by `scale`. Its ticks are round once that's undone.

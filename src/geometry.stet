@@ -1,10 +1,10 @@
 // Points and edges in the plane of the chart. Every test is exact: it multiplies whole numbers, and
 // never divides.
-import ./amounts { Amount }
-import ./units { Scale }
+import ./amounts
+import ./units { Scale, Scaled }
 
 // x is the reference value, and y is the meter's.
-pub data Point { x: Amount, y: Amount }
+pub data Point { x: Scaled, y: Scaled }
 
 pub data Edge { start: Point, end: Point }
 

@@ -3,7 +3,7 @@
 part proofs/judging
 
 import ./criteria { Criterion }
-import ./logs { Value }
+import ./logs { ScaledValue }
 import ./study { Comparison, Study, leaves_a_reading_out }
 import ./units { Scale }
 
@@ -62,7 +62,7 @@ spec fn is_tally_of(study: Study, criterion: Criterion, pairs: [Comparison], tal
 }
 
 // The reference value is already scaled, and `scale` is for the bounds.
-fn covers(criterion: Criterion, scale: Scale, reference: Value) -> Bool {
+fn covers(criterion: Criterion, scale: Scale, reference: ScaledValue) -> Bool {
   :number(x) = reference else return criterion.from is none and criterion.below is none
   if criterion.from is some(from) and x < units.scaled(from, scale) { return false }
   if criterion.below is some(below) and x >= units.scaled(below, scale) { return false }

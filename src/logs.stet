@@ -5,13 +5,15 @@ import system
 import unicode
 import zone
 import ./amounts { Amount }
-import ./units { Scale }
+import ./units { Scale, Scaled }
 
 // Which of the two logs something is from.
 pub type Side = meter | reference
 
 // What an instrument showed. :high and :low have no number, so nothing can use one.
 pub type Value = number(Amount) | high | low
+
+pub type ScaledValue = number(Scaled) | high | low
 
 pub data Reading { line: Size, solution: Text, time: Time, value: Value }
 
@@ -61,8 +63,12 @@ pub fn Value.text(self) -> Text {
   }
 }
 
-pub fn Value.scaled(self, scale: Scale) -> Value {
-  if self is :number(amount) { :number(units.scaled(amount, scale)) } else { self }
+pub fn Value.scaled(self, scale: Scale) -> ScaledValue {
+  match self {
+    :number(amount) => :number(units.scaled(amount, scale))
+    :high => :high
+    :low => :low
+  }
 }
 
 // The number in ">600" or "<20" is where the instrument's range ends, and not what it measured.

@@ -2,13 +2,14 @@
 import ./amounts { Amount }
 import ./geometry { Point }
 import ./polygons { Polygon }
+import ./units
 
 pub fn amount(text: Str) -> Amount { amounts.parse(text) else panic("{text} isn't an amount") }
 
 // Reads "x,y".
 pub fn point(text: Str) -> Point {
   (x, some(y)) = text.cut(',') else panic("{text} isn't a point")
-  Point { x: amount(x), y: amount(y) }
+  Point { x: units.scaled(amount(x), 1), y: units.scaled(amount(y), 1) }
 }
 
 // Reads "x,y x,y x,y".

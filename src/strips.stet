@@ -1,11 +1,11 @@
 // A pair with one high or low reading has no point, but a LO for a strong solution is the kind of
 // error that the chart has to show. So its one number is marked in a strip outside the axes.
 import markup
-import ./amounts { Amount }
-import ./logs { Value }
+import ./logs { ScaledValue }
 import ./plots { Plot }
 import ./study { Study }
 import ./svg { Font, Pixel, Rect }
+import ./units { Scaled }
 
 const gap = 11.0
 const thickness = 18.0
@@ -17,9 +17,9 @@ pub table Strip  | label: Str | is_across: Bool {
   reference_low  | "LO"       | false
 }
 
-pub data Mark { strip: Strip, number: Amount }
+pub data Mark { strip: Strip, number: Scaled }
 
-fn mark_for(meter: Value, reference: Value) -> Mark? {
+fn mark_for(meter: ScaledValue, reference: ScaledValue) -> Mark? {
   match (meter, reference) {
     (:high, :number(number)) => Mark { strip: :meter_high, number }
     (:low, :number(number)) => Mark { strip: :meter_low, number }

@@ -9,8 +9,8 @@ import ./pairing {
 import ./units
 import ./zones { Grid, is_zone_of }
 
-// A pair has a point only if both of its readings are numbers. The point is scaled to match the
-// grid's corners. Its zone is a position in the grid, or none if it's outside every zone.
+// A pair has a point only if both of its readings are numbers. Its zone is a position in the grid,
+// or none if it's outside every zone.
 pub type Outcome = plotted(point: Point, zone: Size?) | high_or_low
 
 pub data Comparison { pair: Pair, outcome: Outcome }

@@ -1,7 +1,7 @@
 // The units that a log can be converted between.
 //
 // Dividing by 18 would have to round. So when a log is converted, every input is multiplied up to
-// mg/dL, and only the figures that the chart prints are divided back into the zones' unit.
+// mg/dL, and a number is only divided back in order to print it.
 import unicode
 import ./amounts { Amount, Number }
 
@@ -9,6 +9,11 @@ pub const mg_dl_per_mmol_l = 18
 
 // What an input's numbers are multiplied by, so that they can be compared with the others'.
 pub type Scale = Int where 1 <= it <= mg_dl_per_mmol_l
+
+// An Amount is a number as its file gave it, and a Scaled is one that's been multiplied by that
+// file's scale. The compiler doesn't let one be used as the other.
+pub type Scaled = ScaledNumber where -1_000_000_000 <= it <= 1_000_000_000
+pub type ScaledNumber = Decimal(9)
 
 pub table Unit | symbol: Str | in_mg_dl: Scale {
   mg_dl        | "mg/dL"     | 1
@@ -85,7 +90,7 @@ pub fn Scales.conversion_text(self) -> Text? {
   "{subject} converted from {from} to {to}, with 1 mmol/L = {mg_dl_per_mmol_l} mg/dL."
 }
 
-// Whether the number is still an Amount once it's scaled.
+// Whether the number is still within a billion once it's scaled.
 pub fn fits(amount: Amount, scale: Scale) -> Bool {
   i128(amount.units.abs()) * scale <= 1_000_000_000_000_000_000
 }
@@ -95,15 +100,15 @@ pub fn too_large_text(amount: Amount) -> Text {
   "{amounts.text(amount)} mmol/L is beyond a billion in mg/dL"
 }
 
-pub fn scaled(amount: Amount, scale: Scale) -> Amount {
+pub fn scaled(amount: Amount, scale: Scale) -> Scaled {
   require fits(amount, scale)
   claim result.units == amount.units * scale
 
-  Number.units(amount.units * scale)
+  ScaledNumber.units(amount.units * scale)
 }
 
 // Returns a number as its file gave it.
-pub fn unscaled(number: Amount, scale: Scale) -> Amount {
+pub fn unscaled(number: Scaled, scale: Scale) -> Amount {
   require number.units % scale == 0
   claim result.units * scale == number.units
 

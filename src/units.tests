@@ -32,7 +32,8 @@ test "a log can't have a unit if the zones' is unknown" {
 
 test "a scaled number goes up to a billion" {
   sign = each("", "-")
-  expect scaled(amount("{sign}1e9"), 1) == amount("{sign}1e9")
-  expect scaled(amount("{sign}55555555.555555555"), 18) == amount("{sign}999999999.99999999")
+  expect scaled(amount("{sign}1e9"), 1).units == amount("{sign}1e9").units
+  expect scaled(amount("{sign}55555555.555555555"), 18).units
+    == amount("{sign}999999999.99999999").units
   expect not fits(amount("{sign}{each("55555555.555555556", "1e9")}"), 18)
 }
