@@ -2,21 +2,20 @@
 import json { Json }
 import unicode
 import ./amounts { Amount, Number }
-import ./units
+import ./units { Scale, Scaled }
 import ./zones { Grid, Name }
 
 pub type Percent = Number where 0 <= it <= 100
 pub type PairCount = Int where it >= 1
 
 // Of the pairs whose reference value is at least `from` and less than `below`, `percent` percent
-// have to be in `zone` or a less serious one. The zone is a position in the grid, and the bounds
-// are in the zones' unit, unscaled.
+// have to be in `zone` or a less serious one. The zone is a position in the grid.
 pub data Criterion {
   name: Text,
   zone: Size,
   percent: Percent,
-  from: Amount?,
-  below: Amount?,
+  from: Scaled?,
+  below: Scaled?,
   min_pairs: PairCount,
 }
 
@@ -62,14 +61,24 @@ pub CriteriaError is Shown {
   }
 }
 
+spec fn is_bound_as_written(bound: Scaled?, written: Amount?, scale: Scale) -> Bool {
+  bound.map(number => number.units) == written.map(amount => amount.units * scale)
+}
+
 spec fn is_as_written(criterion: Criterion, entry: Entry, grid: Grid) -> Bool {
   criterion.name == entry.name
     and criterion.zone < grid.zones.size
     and unicode.trim(grid.zones[criterion.zone].name) == unicode.trim(entry.zone)
     and criterion.percent == entry.percent
-    and criterion.from == entry.from
-    and criterion.below == entry.below
+    and is_bound_as_written(criterion.from, entry.from, grid.scales.zones)
+    and is_bound_as_written(criterion.below, entry.below, grid.scales.zones)
     and criterion.min_pairs * 1_000_000_000 == entry.min_pairs.units
+}
+
+fn scale_bound(criterion: Str, written: Amount?, scale: Scale) -> Scaled? {
+  bound = try written
+  if not units.fits(bound, scale) { fail CriteriaError.too_large_to_convert(criterion, bound) }
+  units.scaled(bound, scale)
 }
 
 fn build_criterion(entry: Entry, grid: Grid) -> Criterion {
@@ -81,18 +90,12 @@ fn build_criterion(entry: Entry, grid: Grid) -> Criterion {
     fail CriteriaError.empty_range(entry.name)
   }
 
-  for given in [entry.from, entry.below] {
-    if given is some(bound) and not units.fits(bound, grid.scales.zones) {
-      fail CriteriaError.too_large_to_convert(entry.name, bound)
-    }
-  }
-
   Criterion {
     name: entry.name,
     zone,
     percent: entry.percent,
-    from: entry.from,
-    below: entry.below,
+    from: scale_bound(entry.name, entry.from, grid.scales.zones),
+    below: scale_bound(entry.name, entry.below, grid.scales.zones),
     min_pairs: entry.min_pairs.to_int(:down),
   }
 }

@@ -1,6 +1,5 @@
 // Points and edges in the plane of the chart. Every test is exact: it multiplies whole numbers, and
 // never divides.
-import ./amounts
 import ./units { Scale, Scaled }
 
 // x is the reference value, and y is the meter's.
@@ -12,7 +11,7 @@ pub fn Edge.reversed(self) -> Edge { Edge { start: @end, end: @start } }
 
 // Writes a corner in its file's own numbers, given what they were multiplied by.
 pub fn Point.text(self, scale: Scale) -> Text {
-  "({amounts.text(units.unscaled(@x, scale))}, {amounts.text(units.unscaled(@y, scale))})"
+  "({units.unscaled_text(@x, scale)}, {units.unscaled_text(@y, scale)})"
 }
 
 pub fn Edge.text(self, scale: Scale) -> Text { "from {@start.text(scale)} to {@end.text(scale)}" }

@@ -5,7 +5,6 @@ part proofs/judging
 import ./criteria { Criterion }
 import ./logs { ScaledValue }
 import ./study { Comparison, Study, leaves_a_reading_out }
-import ./units { Scale }
 
 // The counts of the pairs that a row covers.
 pub data Tally { plotted: Size = 0, within: Size = 0, high_or_low: Size = 0 }
@@ -40,12 +39,8 @@ spec fn is_covered(study: Study, criterion: Criterion, comparison: Comparison) -
   (criterion.from is none and criterion.below is none)
     or (study.reference.get(comparison.pair.reference) is some(reading)
       and reading.value is :number(x)
-      and (if criterion.from is some(from) {
-        from.units * scales.zones <= x.units * scales.reference
-      })
-      and (if criterion.below is some(below) {
-        x.units * scales.reference < below.units * scales.zones
-      }))
+      and (if criterion.from is some(from) { from.units <= x.units * scales.reference })
+      and (if criterion.below is some(below) { x.units * scales.reference < below.units }))
 }
 
 spec fn is_within(criterion: Criterion, comparison: Comparison) -> Bool {
@@ -61,11 +56,10 @@ spec fn is_tally_of(study: Study, criterion: Criterion, pairs: [Comparison], tal
       == pairs.count(pair => is_covered(study, criterion, pair) and pair.outcome == :high_or_low)
 }
 
-// The reference value is already scaled, and `scale` is for the bounds.
-fn covers(criterion: Criterion, scale: Scale, reference: ScaledValue) -> Bool {
+fn covers(criterion: Criterion, reference: ScaledValue) -> Bool {
   :number(x) = reference else return criterion.from is none and criterion.below is none
-  if criterion.from is some(from) and x < units.scaled(from, scale) { return false }
-  if criterion.below is some(below) and x >= units.scaled(below, scale) { return false }
+  if criterion.from is some(from) and x < from { return false }
+  if criterion.below is some(below) and x >= below { return false }
   true
 }
 
@@ -77,13 +71,13 @@ fn count_pairs(study: Study, criterion: Criterion, pairs: [Comparison]) -> Tally
   var tally = Tally {}
   for comparison in pairs {
     match comparison.outcome {
-      :plotted(point, zone) => if covers(criterion, scales.zones, :number(point.x)) {
+      :plotted(point, zone) => if covers(criterion, :number(point.x)) {
         tally.plotted += 1
         if zone is some(severity) and severity <= criterion.zone { tally.within += 1 }
       }
       :high_or_low => {
         reference = study.reference[comparison.pair.reference].value.scaled(scales.reference)
-        if covers(criterion, scales.zones, reference) { tally.high_or_low += 1 }
+        if covers(criterion, reference) { tally.high_or_low += 1 }
       }
     }
   }

@@ -101,6 +101,7 @@ test "bounds are in the zones' unit, and a converted reference is compared with 
     }),
     study_of("4.9,1 5,90 9.9,180 10,1 5,HI 10,LO", three_zones, LogUnits { reference: :mmol_l }),
   )
-  judgment = judge(found, [Criterion { ..in_good, from: 90, below: 180 }], [])
+  text = `{"criteria": [{"name": "N", "zone": "Good", "percent": 75, "from": 90, "below": 180}]}`
+  judgment = judge(found, criteria.parse(text, found.grid).list, [])
   expect judgment.sections[0].rows[0].tally == Tally { plotted: 2, within: 2, high_or_low: 1 }
 }

@@ -107,10 +107,12 @@ pub fn scaled(amount: Amount, scale: Scale) -> Scaled {
   ScaledNumber.units(amount.units * scale)
 }
 
-// Returns a number as its file gave it.
-pub fn unscaled(number: Scaled, scale: Scale) -> Amount {
+fn unscaled(number: Scaled, scale: Scale) -> Amount {
   require number.units % scale == 0
   claim result.units * scale == number.units
 
   Number.units(number.units / scale)
 }
+
+// Writes a number in its own file's unit.
+pub fn unscaled_text(number: Scaled, scale: Scale) -> Text { amounts.text(unscaled(number, scale)) }

@@ -7,6 +7,7 @@ import ./judging { Judgment, Row, Unjudged }
 import ./shares
 import ./study { Study }
 import ./svg { Font }
+import ./units
 import ./zones { Grid }
 
 const indent = 14.0
@@ -52,19 +53,21 @@ pub fn unjudged_text(unjudged: Unjudged, study: Study) -> Text {
   "{meter} and {reference} have no partner, and weren't judged"
 }
 
-fn range_text(criterion: Criterion, unit: Str) -> Text {
-  bounds = match (criterion.from, criterion.below) {
+fn range_text(criterion: Criterion, grid: Grid) -> Text {
+  lower = criterion.from.map(bound => units.unscaled_text(bound, grid.scales.zones))
+  upper = criterion.below.map(bound => units.unscaled_text(bound, grid.scales.zones))
+  bounds = match (lower, upper) {
     (none, none) => return "all pairs"
-    (some(from), none) => "at least {amounts.text(from)}"
-    (none, some(below)) => "below {amounts.text(below)}"
-    (some(from), some(below)) => "at least {amounts.text(from)} and below {amounts.text(below)}"
+    (some(from), none) => "at least {from}"
+    (none, some(below)) => "below {below}"
+    (some(from), some(below)) => "at least {from} and below {below}"
   }
 
-  "the pairs whose reference is {bounds} {unit}"
+  "the pairs whose reference is {bounds} {grid.unit}"
 }
 
 fn requirement_text(criterion: Criterion, grid: Grid) -> Text {
-  pairs = "{amounts.text(criterion.percent)}% of {range_text(criterion, grid.unit)}"
+  pairs = "{amounts.text(criterion.percent)}% of {range_text(criterion, grid)}"
   or_less = if criterion.zone > 0 { " or a less serious one" } else { "" }
   "At least {pairs} must be in zone {grid.zones[criterion.zone].name}{or_less}. "
     + "A row needs at least {criterion.min_pairs.with_noun("plotted pair", "plotted pairs")}."
