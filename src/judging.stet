@@ -49,11 +49,12 @@ spec fn is_within(criterion: Criterion, comparison: Comparison) -> Bool {
 
 spec fn is_tally_of(study: Study, criterion: Criterion, pairs: [Comparison], tally: Tally) -> Bool {
   tally.plotted
-      == pairs.count(pair => is_covered(study, criterion, pair) and pair.outcome != :high_or_low)
+      == pairs.count(pair => is_covered(study, criterion, pair) and pair.outcome is :plotted(_, _))
     and tally.within
       == pairs.count(pair => is_covered(study, criterion, pair) and is_within(criterion, pair))
-    and tally.high_or_low
-      == pairs.count(pair => is_covered(study, criterion, pair) and pair.outcome == :high_or_low)
+    and tally.high_or_low == pairs.count(
+      pair => is_covered(study, criterion, pair) and pair.outcome is :high_or_low(_, _)
+    )
 }
 
 fn covers(criterion: Criterion, reference: ScaledValue) -> Bool {
@@ -67,7 +68,6 @@ fn count_pairs(study: Study, criterion: Criterion, pairs: [Comparison]) -> Tally
   proved require every pair in pairs { study.comparisons.has(pair) }
   claim is_tally_of(study, criterion, pairs, result)
 
-  scales = study.grid.scales
   var tally = Tally {}
   for comparison in pairs {
     match comparison.outcome {
@@ -75,10 +75,7 @@ fn count_pairs(study: Study, criterion: Criterion, pairs: [Comparison]) -> Tally
         tally.plotted += 1
         if zone is some(severity) and severity <= criterion.zone { tally.within += 1 }
       }
-      :high_or_low => {
-        reference = study.reference[comparison.pair.reference].value.scaled(scales.reference)
-        if covers(criterion, reference) { tally.high_or_low += 1 }
-      }
+      :high_or_low(_, reference) => if covers(criterion, reference) { tally.high_or_low += 1 }
     }
   }
 

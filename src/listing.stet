@@ -80,7 +80,7 @@ fn outcome_cells(study: Study, outcome: Outcome) -> List<Text> {
   match outcome {
     :plotted(_, some(zone)) => ["in zone", study.grid.zones[zone].name]
     :plotted(_, none) => ["outside every zone", ""]
-    :high_or_low => ["high or low", ""]
+    :high_or_low(_, _) => ["high or low", ""]
   }
 }
 

@@ -1,9 +1,8 @@
 // A pair with one high or low reading has no point, but a LO for a strong solution is the kind of
 // error that the chart has to show. So its one number is marked in a strip outside the axes.
 import markup
-import ./logs { ScaledValue }
 import ./plots { Plot }
-import ./study { Study }
+import ./study { Outcome, Study }
 import ./svg { Font, Pixel, Rect }
 import ./units { Scaled }
 
@@ -19,7 +18,8 @@ pub table Strip  | label: Str | is_across: Bool {
 
 pub data Mark { strip: Strip, number: Scaled }
 
-fn mark_for(meter: ScaledValue, reference: ScaledValue) -> Mark? {
+fn mark_for(outcome: Outcome) -> Mark? {
+  :high_or_low(meter, reference) = outcome else return none
   match (meter, reference) {
     (:high, :number(number)) => Mark { strip: :meter_high, number }
     (:low, :number(number)) => Mark { strip: :meter_low, number }
@@ -30,12 +30,7 @@ fn mark_for(meter: ScaledValue, reference: ScaledValue) -> Mark? {
 }
 
 pub fn marks_of(study: Study) -> List<Mark> {
-  study.comparisons.filter_map(comparison => {
-    mark_for(
-      study.meter[comparison.pair.meter].value.scaled(study.grid.scales.meter),
-      study.reference[comparison.pair.reference].value.scaled(study.grid.scales.reference),
-    )
-  })
+  study.comparisons.filter_map(comparison => mark_for(comparison.outcome))
 }
 
 fn Strip.area(self, plot: Rect) -> Rect {

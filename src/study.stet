@@ -2,16 +2,17 @@
 part proofs/study
 
 import ./geometry { Point }
-import ./logs { Reading, Side, Value }
+import ./logs { Reading, ScaledValue, Side, Value }
 import ./pairing {
   Pair, are_all_allowed, is_paired, misses_no_pair, puts_closest_first, uses_no_reading_twice,
 }
-import ./units
 import ./zones { Grid, is_zone_of }
 
 // A pair has a point only if both of its readings are numbers. Its zone is a position in the grid,
 // or none if it's outside every zone.
-pub type Outcome = plotted(point: Point, zone: Size?) | high_or_low
+pub type Outcome =
+  | plotted(point: Point, zone: Size?)
+  | high_or_low(meter: ScaledValue, reference: ScaledValue)
 
 pub data Comparison { pair: Pair, outcome: Outcome }
 
@@ -40,6 +41,14 @@ pub spec fn pairs_of(comparisons: [Comparison]) -> [Pair] {
   comparisons.map(comparison => comparison.pair)
 }
 
+spec fn is_scaled_from(logged: Value, scale: Int, scaled: ScaledValue) -> Bool {
+  match logged {
+    :number(amount) => scaled is :number(number) and amount.units * scale == number.units
+    :high => scaled == :high
+    :low => scaled == :low
+  }
+}
+
 spec fn is_outcome_of(grid: Grid, meter: Value, reference: Value, outcome: Outcome) -> Bool {
   match outcome {
     :plotted(point, zone) => meter is :number(y)
@@ -47,15 +56,21 @@ spec fn is_outcome_of(grid: Grid, meter: Value, reference: Value, outcome: Outco
       and reference is :number(x)
       and x.units * grid.scales.reference == point.x.units
       and is_zone_of(grid, point, zone)
-    :high_or_low => meter is :high | :low or reference is :high | :low
+    :high_or_low(y, x) => (meter is :high | :low or reference is :high | :low)
+      and is_scaled_from(meter, grid.scales.meter, y)
+      and is_scaled_from(reference, grid.scales.reference, x)
   }
 }
 
+// This is the one place where readings are scaled.
 fn compare(grid: Grid, meter: Value, reference: Value) -> Outcome {
   claim is_outcome_of(grid, meter, reference, result)
 
-  (:number(x), :number(y)) = (reference, meter) else return :high_or_low
-  point = Point { x: units.scaled(x, grid.scales.reference), y: units.scaled(y, grid.scales.meter) }
+  scaled_meter = meter.scaled(grid.scales.meter)
+  scaled_reference = reference.scaled(grid.scales.reference)
+  (:number(x), :number(y)) =
+    (scaled_reference, scaled_meter) else return :high_or_low(scaled_meter, scaled_reference)
+  point = Point { x, y }
   :plotted(point, grid.classify(point))
 }
 
@@ -119,11 +134,11 @@ pub proof fn zone_counts_add_up(study: Study) {
 pub type Fate = plotted | high | low | partner_high_or_low | unpaired_number
 
 table fate_of(value: Value, outcome: Outcome?) -> Fate {
-  :high      | _                    => :high
-  :low       | _                    => :low
-  :number(_) | some(:plotted(_, _)) => :plotted
-  :number(_) | some(:high_or_low)   => :partner_high_or_low
-  :number(_) | none                 => :unpaired_number
+  :high      | _                        => :high
+  :low       | _                        => :low
+  :number(_) | some(:plotted(_, _))     => :plotted
+  :number(_) | some(:high_or_low(_, _)) => :partner_high_or_low
+  :number(_) | none                     => :unpaired_number
 }
 
 pub fn Study.log(self, side: Side) -> [Reading] {

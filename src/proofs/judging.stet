@@ -15,7 +15,7 @@ proof fn count_by_group(study: Study, criterion: Criterion, groups: [Text], rows
   claim rows.sum(row => row.tally.plotted) == study.comparisons.count(
     pair => has_row(rows, groups, pair)
       and is_covered(study, criterion, pair)
-      and pair.outcome != :high_or_low
+      and pair.outcome is :plotted(_, _)
   )
   claim rows.sum(row => row.tally.within) == study.comparisons.count(
     pair => has_row(rows, groups, pair)
@@ -25,7 +25,7 @@ proof fn count_by_group(study: Study, criterion: Criterion, groups: [Text], rows
   claim rows.sum(row => row.tally.high_or_low) == study.comparisons.count(
     pair => has_row(rows, groups, pair)
       and is_covered(study, criterion, pair)
-      and pair.outcome == :high_or_low
+      and pair.outcome is :high_or_low(_, _)
   )
 
   if rows.size > 0 {
