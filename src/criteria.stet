@@ -62,7 +62,10 @@ pub CriteriaError is Shown {
 }
 
 spec fn is_bound_as_written(bound: Scaled?, written: Amount?, scale: Scale) -> Bool {
-  bound.map(number => number.units) == written.map(amount => amount.units * scale)
+  match written {
+    some(amount) => bound is some(number) and number.units == amount.units * scale
+    none => bound is none
+  }
 }
 
 spec fn is_as_written(criterion: Criterion, entry: Entry, grid: Grid) -> Bool {

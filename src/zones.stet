@@ -88,6 +88,7 @@ spec fn is_as_written(zone: Zone, entry: ZoneEntry, scale: Scale) -> Bool {
 }
 
 fn build_polygon(outline: [(Amount, Amount)], scale: Scale, place: Place) -> Polygon {
+  require every (x, y) in outline { units.fits(x, scale) and units.fits(y, scale) }
   claim if succeeds { follows_outline(result, outline, scale) }
 
   corners = outline.map(((x, y)) => Point { x: units.scaled(x, scale), y: units.scaled(y, scale) })
